@@ -1,0 +1,22 @@
+# Notes
+
+## Open questions
+- **What is the controller's API?** The spec gives none, so README.md defines one. Rules 1, 2 and 4
+  depend on the controller firing only the shot that it armed last, and saying afterward whether it
+  did. Without that, no runner could tell a lost command from a lost reply.
+- **Does the polarity change after every discharge, or after its whole count?** The spec says both
+  "alternating" and "in the order the plan gives". By default it changes after every discharge
+  (+ - + -), and a pin can ask for `"sequence": "grouped"` (+ + - -).
+- **Who moves the gun to the next pin?** We assume that the controller switches pins itself, so the
+  pin is sent and confirmed with the level, and the run doesn't pause between pins.
+- **What is the controller's request limit?** We assume 10 a second, and `--rate` changes that.
+
+## Rules that must always hold
+1. Two discharges are never less than a second apart, even across retries and resumes.
+2. For each pin and level, each polarity gets exactly its planned count. No lost reply, crash or
+   resume adds a discharge or skips one.
+3. For each pin and level, the polarities come in the order that the plan gives.
+4. The gun never fires at a level that the controller hasn't confirmed.
+5. No pin gets more than its maximum voltage.
+6. Nothing more is fired after the device resets or I abort, until I resume.
+7. The report shows what happened. It never calls a pin passed unless all its discharges passed.
