@@ -1,0 +1,3 @@
+# esd
+
+Runs a contact discharge test plan on a discharge gun, through its controller's HTTP API.

@@ -1,0 +1,55 @@
+// The test plan that an engineer writes. A value of these types has passed every check.
+import json { Json }
+
+pub type Volts = Int where it >= 1
+pub type Count = Int where it >= 1
+
+pub type PinName = Text
+  where not it.is_blank(), "can't be blank",
+    not it.chars.any(c => c.is_unsafe_to_print()), "can't have control characters"
+
+pub type Polarity = positive | negative
+
+// How a level's polarities follow each other: + - + - if alternating, and + + - - if grouped.
+pub type Sequence = alternating | grouped
+
+pub data Pin {
+  name: PinName,
+  max_volts: Volts,
+  levels: List<Volts>,
+  polarities: List<Polarity>,
+  count: Count,  // discharges for each polarity at each level
+  sequence: Sequence = :alternating,
+}
+  where not levels.is_empty(), "has no levels",
+    levels.all(volts => volts <= max_volts), "has a level above its max_volts",
+    are_distinct(levels), "lists a level twice",
+    not polarities.is_empty(), "has no polarities",
+    are_distinct(polarities), "lists a polarity twice"
+
+pub data Plan { pins: List<Pin> }
+  where not pins.is_empty(), "has no pins",
+    are_distinct(pins.map(pin => pin.name)), "lists a pin twice"
+
+pub Plan is Json
+
+fn are_distinct<T: Equal>(items: [T]) -> Bool {
+  every i in 0..items.size {
+    every j in 0..i { items[i] != items[j] }
+  }
+}
+
+// Unknown fields are refused, so that a misspelled one can't silently change the test.
+pub fn parse(source: [u8]) -> Plan { json.decode_strict<Plan>(source) }
+
+// Describes the plan, with a line for each pin.
+pub fn Plan.summary(self) -> Text {
+  var summary = ""
+  for pin in @pins {
+    levels = pin.levels.map(volts => "{volts}").join(", ")
+    polarities = pin.polarities.map(polarity => "{pin.count} {polarity.name}").join(" and ")
+    summary.add("{pin.name}: {polarities}, {pin.sequence.name}, at {levels} V\n")
+  }
+
+  summary
+}

@@ -1,0 +1,37 @@
+const usual = `{"name":"VBUS","max_volts":4000,"levels":[2000,4000],"polarities":["negative","positive"],"count":3}`
+
+// Returns what's wrong with a plan that has these pins.
+fn problem(pins: Str) -> Text {
+  _ = parse("\{\"pins\":[{pins}]\}") catch e { return "{e}" }
+  "nothing"
+}
+
+test "a level may equal the maximum, but not exceed it" {
+  expect problem(usual) == "nothing"
+  expect problem(usual.replace("4000]", "4001]")).contains("has a level above its max_volts")
+  expect problem(usual.replace("[2000", "[9000")).contains("has a level above its max_volts")
+}
+
+test "a negative level can't slip under the maximum" {
+  expect problem(usual.replace("2000", "-9000")).contains("pins[0].levels[0]")
+}
+
+test "a repeat is refused, since its count or its maximum would be unclear" {
+  expect problem("{usual},{usual.replace("4000", "3000")}").contains("lists a pin twice")
+  expect problem(usual.replace("2000", "4000")).contains("lists a level twice")
+  expect problem(usual.replace("negative", "positive")).contains("lists a polarity twice")
+}
+
+test "a plan can't pass by testing nothing" {
+  expect problem("").contains("has no pins")
+  expect problem(usual.replace("2000,4000", "")).contains("has no levels")
+  expect problem(usual.replace(`"negative","positive"`, "")).contains("has no polarities")
+  expect problem(usual.replace(":3", ":0")).contains("pins[0].count")
+}
+
+test "a missing maximum, a misspelled field and an unprintable name are refused" {
+  expect problem(usual.replace(`"max_volts":4000,`, "")).contains("max_volts")
+  expect problem(usual.replace(":3", `:3,"sequense":"grouped"`)).contains("sequense")
+  expect problem(usual.replace("VBUS", " ")).contains("can't be blank")
+  expect problem(usual.replace("VBUS", `A\nB`)).contains("can't have control characters")
+}
