@@ -25,7 +25,7 @@ pub data Pin {
     levels.all(volts => volts <= max_volts), "has a level above its max_volts",
     are_distinct(levels), "lists a level twice",
     not polarities.is_empty(), "has no polarities",
-    are_distinct(polarities), "lists a polarity twice"
+    polarities.size <= 2 and are_distinct(polarities), "lists a polarity twice"
 
 pub data Plan { pins: List<Pin> }
   where not pins.is_empty(), "has no pins",

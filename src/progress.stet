@@ -1,0 +1,147 @@
+// How far a run has come, and which discharge is due next.
+import ./plan { Pin, PinName, Plan, Polarity, Volts }
+
+// Where and how the gun discharges.
+pub data Setting { pin: PinName, volts: Volts, polarity: Polarity }
+
+pub Setting is Shown {
+  fn text(self) -> Text { "{@pin} at {@volts} V {@polarity.name}" }
+}
+
+// What the device did after a discharge.
+pub type Verdict = passed | glitched | reset
+
+// The verdicts of the discharges at one setting.
+pub data Tally { passed: Size = 0, glitched: Size = 0, reset: Size = 0 }
+
+pub fn Tally.fired(self) -> Int { @passed + @glitched + @reset }
+
+pub type Progress { pub readonly plan: Plan, tallies: Map<Setting, Tally> }
+  claim every pin in @plan.pins {
+    every volts in pin.levels { follows_plan(@tallies, pin, volts) }
+  }
+
+fn fired(tallies: Map<Setting, Tally>, pin: Pin, volts: Volts, polarity: Polarity) -> Int {
+  (tallies.get(Setting { pin: pin.name, volts, polarity }) else Tally {}).fired()
+}
+
+// No polarity is over its count, and none has gone out of turn. Since discharges are counted one at
+// a time, only the plan's order keeps this true throughout.
+fn follows_plan(tallies: Map<Setting, Tally>, pin: Pin, volts: Volts) -> Bool {
+  first = fired(tallies, pin, volts, pin.polarities[0])
+  if pin.polarities.size == 1 { return first <= pin.count }
+
+  second = fired(tallies, pin, volts, pin.polarities[1])
+  is_in_turn = match pin.sequence {
+    :alternating => first <= second + 1
+    :grouped => second == 0 or first == pin.count
+  }
+
+  second <= first <= pin.count and is_in_turn
+}
+
+pub fn Progress.new(take plan: Plan) -> Progress { Progress { plan, tallies: Map() } }
+
+pub fn Progress.tally(self, setting: Setting) -> Tally { @tallies.get(setting) else Tally {} }
+
+// Returns the setting of the next discharge, or none if the plan is finished.
+pub fn Progress.next(self) -> Setting? {
+  // The plan is finished just when every polarity has had exactly its count.
+  claim (result is none) == every pin in @plan.pins {
+    every volts in pin.levels {
+      every polarity in pin.polarities { fired(@tallies, pin, volts, polarity) == pin.count }
+    }
+  }
+
+  claim if result is some(setting) { is_safe(@plan, setting) }
+  claim if result is some(setting) {
+    every pin in @plan.pins {
+      if pin.name == setting.pin {
+        next_polarity(@tallies, pin, setting.volts) == setting.polarity
+      }
+    }
+  }
+
+  for pin in @plan.pins {
+    for volts in pin.levels {
+      if next_polarity(@tallies, pin, volts) is some(polarity) {
+        return Setting { pin: pin.name, volts, polarity }
+      }
+    }
+  }
+
+  none
+}
+
+// The setting is for one of the plan's pins, and isn't above that pin's maximum.
+pub spec fn is_safe(plan: Plan, setting: Setting) -> Bool {
+  (any pin in plan.pins { pin.name == setting.pin }) and every pin in plan.pins {
+    if pin.name == setting.pin { 0 < setting.volts <= pin.max_volts }
+  }
+}
+
+fn next_polarity(tallies: Map<Setting, Tally>, pin: Pin, volts: Volts) -> Polarity? {
+  // These are the same if the pin has only one polarity.
+  first = pin.polarities[0]
+  last = pin.polarities[pin.polarities.size - 1]
+
+  is_first_due = match pin.sequence {
+    :alternating => fired(tallies, pin, volts, first) == fired(tallies, pin, volts, last)
+    :grouped => fired(tallies, pin, volts, first) < pin.count
+  }
+
+  polarity = if is_first_due { first } else { last }
+  if fired(tallies, pin, volts, polarity) < pin.count { polarity } else { none }
+}
+
+// Counts the discharge that was due.
+pub fn Progress.count(edit self, verdict: Verdict) {
+  require @next() is not none
+  claim @plan == old @plan
+
+  // The verdict is added to the setting that was due, and nothing else changes.
+  claim every setting: Setting {
+    was = (old self).tally(setting)
+    now = @tally(setting)
+    added = if (old self).next() == setting { 1 } else { 0 }
+    now.passed == was.passed + (if verdict is :passed { added } else { 0 })
+      and now.glitched == was.glitched + (if verdict is :glitched { added } else { 0 })
+      and now.reset == was.reset + (if verdict is :reset { added } else { 0 })
+  }
+
+  due = @next() else panic("a discharge is due")
+  edit tally = @tallies.get_or_insert(due, Tally {})
+  match verdict {
+    :passed => tally.passed += 1
+    :glitched => tally.glitched += 1
+    :reset => tally.reset += 1
+  }
+
+  prove every pin in @plan.pins {
+    every volts in pin.levels { follows_plan(@tallies, pin, volts) }
+  } by {
+    stays_in_order(old @tallies, @tallies, due, pin, volts)
+  }
+}
+
+// Counting the discharge that was due keeps each level to its plan.
+proof fn stays_in_order(
+  was: Map<Setting, Tally>,
+  now: Map<Setting, Tally>,
+  due: Setting,
+  pin: Pin,
+  volts: Volts,
+) {
+  require follows_plan(was, pin, volts)
+  require if pin.name == due.pin and volts == due.volts {
+    next_polarity(was, pin, volts) == due.polarity
+  }
+
+  require every polarity in pin.polarities {
+    fired(now, pin, volts, polarity)
+      == fired(was, pin, volts, polarity)
+        + if due == (Setting { pin: pin.name, volts, polarity }) { 1 } else { 0 }
+  }
+
+  claim follows_plan(now, pin, volts)
+}
