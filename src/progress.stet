@@ -1,8 +1,11 @@
 // How far a run has come, and which discharge is due next.
+import json { Json }
 import ./plan { Pin, PinName, Plan, Polarity, Volts }
 
 // Where and how the gun discharges.
 pub data Setting { pin: PinName, volts: Volts, polarity: Polarity }
+
+pub Setting is Json
 
 pub Setting is Shown {
   fn text(self) -> Text { "{@pin} at {@volts} V {@polarity.name}" }

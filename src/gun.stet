@@ -1,0 +1,94 @@
+// The discharge gun, and the HTTP API of its controller, which README.md describes.
+import json { Json }
+import rate_limit
+import web
+import ./progress { Setting }
+
+// The controller's name for one arming of the gun. It goes into a URL's path.
+pub type ShotId = Text where not it.is_empty() and it.bytes.all(is_id_byte)
+
+fn is_id_byte(byte: u8) -> Bool { byte.is_letter() or byte.is_digit() or byte is '-' | '_' }
+
+// A canceled shot didn't fire and never will. The last three did fire.
+pub type ShotState = armed | canceled | passed | glitched | reset
+
+// The controller only fires the shot that it armed last, and at most once. Setting a level, arming
+// again and disarming each cancel that shot.
+//
+// `failed` means that it refused, or gave no usable answer to any try.
+pub port Gun {
+  // Gives the setting that the gun now has, which may not be the one that was asked for.
+  set_level(setting: Setting) within forever -> now_at(Setting) | failed(Text)
+  arm(setting: Setting) within forever -> armed(ShotId) | failed(Text)
+
+  // Only `fired` is certain. After the others, the controller has to be asked what happened.
+  fire(shot: ShotId) within forever -> fired | refused(Text) | unclear(Text)
+  disarm() within forever -> disarmed | failed(Text)
+
+  // A controller that has restarted may not know the shot.
+  read_back(shot: ShotId) within forever -> state(ShotState) | unknown | failed(Text)
+}
+
+pub type Controller { api: web.Client }
+
+pub type Rate = Int where 1 <= it <= 0x7fff_ffff  // This is the most that a WindowLimit takes.
+
+// `rate` is the most requests that the controller takes in a second.
+pub fn controller_at(url: Url, rate: Rate) -> Controller {
+  retry = web.Retry { statuses: [429, 500, 502, 503, 504], first_delay: 500ms, time_limit: 1m }
+  max_rate = rate_limit.WindowLimit { n: rate, per: 1s }
+  Controller { api: web.Client { site: web.site(url), timeout: 10s, retry, max_rate } }
+}
+
+data Armed is Json { shot: ShotId }
+data Shot is Json { state: ShotState }
+data Refusal is Json { error: Text }
+
+pub Controller is Gun {
+  fn set_level(self, setting: Setting) -> Gun.set_level {
+    call = web.Request { method: "PUT", body: :json(json.encode(setting)) }
+    :now_at(parse<Setting>(@api.send("/level", call)) catch e { return :failed(e.reason) })
+  }
+
+  // A repeat does no harm, since it cancels the shot whose id was lost.
+  fn arm(self, setting: Setting) -> Gun.arm {
+    call = web.Request { method: "POST", body: :json(json.encode(setting)), effect: :repeatable }
+    armed = parse<Armed>(@api.send("/arm", call)) catch e { return :failed(e.reason) }
+    :armed(armed.shot)
+  }
+
+  fn fire(self, shot: ShotId) -> Gun.fire {
+    answer = @api.send("/shots/{shot}/fire", web.Request { method: "POST", effect: :once })
+    match answer.status() {
+      some(200) => :fired
+      some(status) if 400 <= status < 500 and status != 429 => :refused(describe(answer))
+      else => :unclear(describe(answer))
+    }
+  }
+
+  fn disarm(self) -> Gun.disarm {
+    answer = @api.send("/disarm", web.Request { method: "POST", effect: :repeatable })
+    if answer.status() == 200 { :disarmed } else { :failed(describe(answer)) }
+  }
+
+  fn read_back(self, shot: ShotId) -> Gun.read_back {
+    answer = @api.send("/shots/{shot}", web.Request {})
+    if answer.status() == 404 { return :unknown }
+    found = parse<Shot>(answer) catch e { return :failed(e.reason) }
+    :state(found.state)
+  }
+}
+
+data Unusable { reason: Text }
+
+fn parse<T: Json + Owned>(answer: web.SendResult) -> T {
+  :response(response) = answer else fail Unusable { reason: describe(answer) }
+  if response.status != 200 { fail Unusable { reason: describe(answer) } }
+  json.decode<T>(response.body) catch e { fail Unusable { reason: "its answer isn't valid: {e}" } }
+}
+
+fn describe(answer: web.SendResult) -> Text {
+  :response(response) = answer else return answer.describe()
+  refusal = json.decode<Refusal>(response.body) catch _ { return "status {response.status}" }
+  "{refusal.error} (status {response.status})"
+}

@@ -1,0 +1,63 @@
+import client
+import fake_net
+import ./scripted { Exchange, against }
+
+fn slow_controller() -> Controller {
+  controller_at("http://gun:80", 2) catch e { panic("{e}") }
+}
+
+with fake_net, web.Http = client.new_pool(quiet: true)
+with Gun = slow_controller()
+
+const vbus = Setting { pin: "VBUS", volts: 4000, polarity: :negative }
+const vbus_json = `{"pin":"VBUS","volts":4000,"polarity":"negative"}`
+
+test "a level is sent again until the controller answers" {
+  script = [
+    Exchange { request: "PUT /level", status: 503 },
+    Exchange { request: "PUT /level", status: 0 },
+    Exchange { request: "PUT /level", body: vbus_json },
+  ]
+  heard = against(script, () => { expect Gun.set_level(vbus) == :now_at(vbus) })
+  expect heard.all(request => request.message.ends_with(vbus_json))
+}
+
+test "a refusal gives the controller's reason" {
+  script = [Exchange { request: "POST /arm", status: 409, body: `{"error":"interlock open"}` }]
+  _ = against(script, () => {
+    expect Gun.arm(vbus) == :failed("interlock open (status 409)")
+  })
+}
+
+test "a shot's id can't name another path" {
+  script = [Exchange { request: "POST /arm", body: each(`{"shot":"../a"}`, `{"shot":""}`, "<p>") }]
+  _ = against(script, () => { expect Gun.arm(vbus) is :failed(_) })
+}
+
+test "a fire command is never sent again" {
+  script = [Exchange { request: "POST /shots/s1/fire", status: each(0, 202, 429, 500, 503) }]
+  _ = against(script, () => { expect Gun.fire("s1") is :unclear(_) })
+}
+
+test "only a 404 means that a shot is unknown" {
+  script = [
+    Exchange { request: "GET /shots/s1", body: `{"state":"glitched"}` },
+    Exchange { request: "GET /shots/s1", status: 404 },
+    Exchange { request: "GET /shots/s1", status: 403 },
+    Exchange { request: "GET /shots/s1", body: `{"state":"melted"}` },
+  ]
+  _ = against(script, () => {
+    expect Gun.read_back("s1") is :state(:glitched)
+    expect Gun.read_back("s1") is :unknown
+    expect Gun.read_back("s1") == :failed("status 403")
+    expect Gun.read_back("s1") is :failed(_)
+  })
+}
+
+test "requests stay within the controller's limit" {
+  heard = against(List.filled(7, Exchange { request: "POST /disarm" }), () => {
+    for _ in 0..7 { expect Gun.disarm() is :disarmed }
+  })
+
+  for i in 2..7 { expect heard[i].at_ms - heard[i - 2].at_ms >= 1000 }
+}
