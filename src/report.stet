@@ -1,0 +1,62 @@
+// The report for each pin.
+import unicode
+import ./plan { Pin }
+import ./progress { Progress, Setting, Tally }
+
+pub type Outcome = passed | glitched | reset | unfinished
+
+// Returns the worst that has happened to the pin.
+pub fn outcome(progress: Progress, pin: Pin) -> Outcome {
+  // A pin has passed just when it has had all of its discharges, and every one of them passed.
+  claim (result is :passed) == every volts in pin.levels {
+    every polarity in pin.polarities {
+      tally = progress.tally(Setting { pin: pin.name, volts, polarity })
+      tally.passed == pin.count and tally.glitched == 0 and tally.reset == 0
+    }
+  }
+
+  if any_tally(progress, pin, tally => tally.reset > 0) { return :reset }
+  if any_tally(progress, pin, tally => tally.glitched > 0) { return :glitched }
+  if is_finished(progress, pin) { :passed } else { :unfinished }
+}
+
+fn is_finished(progress: Progress, pin: Pin) -> Bool {
+  not any_tally(progress, pin, tally => tally.fired() != pin.count)
+}
+
+fn any_tally(progress: Progress, pin: Pin, test: fn(Tally) -> Bool) -> Bool {
+  pin.levels.any(volts => {
+    pin.polarities.any(polarity => test(progress.tally(Setting { pin: pin.name, volts, polarity })))
+  })
+}
+
+pub fn all_passed(progress: Progress) -> Bool {
+  progress.plan.pins.all(pin => outcome(progress, pin) is :passed)
+}
+
+pub fn for_every_pin(progress: Progress) -> Text {
+  progress.plan.pins.map(pin => for_pin(progress, pin)).join("\n")
+}
+
+fn for_pin(progress: Progress, pin: Pin) -> Text {
+  worst = outcome(progress, pin)
+  var heading = "Pin {pin.name} (maximum {pin.max_volts} V): {worst.name}"
+  if worst is not :unfinished and not is_finished(progress, pin) { heading.add(", unfinished") }
+
+  var rows: List<List<Text>> = [["level", "polarity", "fired", "passed", "glitched", "reset"]]
+  for volts in pin.levels {
+    for polarity in pin.polarities {
+      tally = progress.tally(Setting { pin: pin.name, volts, polarity })
+      rows.push([
+        "{volts} V",
+        polarity.name,
+        "{tally.fired()} of {pin.count}",
+        "{tally.passed}",
+        "{tally.glitched}",
+        "{tally.reset}",
+      ])
+    }
+  }
+
+  "{heading}\n{unicode.format_table(rows, [:right, :left, :right, :right, :right, :right])}"
+}

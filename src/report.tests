@@ -1,0 +1,44 @@
+import ./plan { Plan }
+import ./progress { Verdict }
+
+fn pin(name: Str) -> Pin {
+  Pin { name, max_volts: 8000, levels: [500], polarities: [:negative, :positive], count: 2 }
+}
+
+fn after(verdicts: List<Verdict>) -> Progress {
+  var progress = Progress.new(Plan { pins: [pin("A"), pin("B")] })
+  for verdict in verdicts { progress.count(verdict) }
+  progress
+}
+
+fn first_line(verdicts: List<Verdict>) -> Text { for_every_pin(after(verdicts)).lines()[0] }
+
+test first_line {
+  []                                      => "Pin A (maximum 8000 V): unfinished"
+  [:passed, :passed, :passed]             => "Pin A (maximum 8000 V): unfinished"
+  [:passed, :passed, :passed, :passed]    => "Pin A (maximum 8000 V): passed"
+  [:passed, :passed, :passed, :passed, :reset] => "Pin A (maximum 8000 V): passed"
+  [:passed, :passed, :passed, :glitched]  => "Pin A (maximum 8000 V): glitched"
+  [:glitched, :reset, :passed, :glitched] => "Pin A (maximum 8000 V): reset"
+}
+
+test "each pin has a row for each level and polarity" {
+  expect for_every_pin(after([:passed, :glitched, :passed, :passed, :reset])) == """
+    Pin A (maximum 8000 V): glitched
+    level  polarity   fired  passed  glitched  reset
+    500 V  negative  2 of 2       2         0      0
+    500 V  positive  2 of 2       1         1      0
+
+    Pin B (maximum 8000 V): reset, unfinished
+    level  polarity   fired  passed  glitched  reset
+    500 V  negative  1 of 2       0         0      1
+    500 V  positive  0 of 2       0         0      0
+
+    """
+}
+
+test "the device passes only if every pin does" {
+  seven = List.filled(7, Verdict.passed)
+  expect all_passed(after(seven + [:passed]))
+  expect not all_passed(after(seven)) and not all_passed(after(seven + [:glitched]))
+}
