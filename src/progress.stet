@@ -24,6 +24,8 @@ pub type Progress { pub readonly plan: Plan, tallies: Map<Setting, Tally> }
     every volts in pin.levels { follows_plan(@tallies, pin, volts) }
   }
 
+pub Progress is Json
+
 fn fired(tallies: Map<Setting, Tally>, pin: Pin, volts: Volts, polarity: Polarity) -> Int {
   (tallies.get(Setting { pin: pin.name, volts, polarity }) else Tally {}).fired()
 }

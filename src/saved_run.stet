@@ -1,0 +1,65 @@
+// A run's folder, which holds all that's needed to resume it.
+import io
+import json { Json }
+import ./gun { ShotId }
+import ./plan { Plan }
+import ./progress { Progress, Verdict }
+
+// A shot for the discharge that's due, which may have fired but hasn't been counted.
+pub data Pending {
+  shot: ShotId,
+  is_acknowledged: Bool,  // The controller answered the fire command, and said that it fired.
+}
+
+pub data State { progress: Progress, pending: Pending? }
+  where pending is none or progress.next() is not none, "has a shot pending after the last one"
+
+State is Json { is_saved = true }
+
+pub data CannotOpen { reason: Text }
+
+// An open run keeps other processes from changing its folder. Its state changes only once that
+// change has been saved.
+pub type Run { folder: Path, lock: io.Lock, pub readonly state: State }
+
+fn state_file(folder: Path) -> Path { "{folder}/run.json" }
+
+fn lock_folder(folder: Path) -> io.Lock {
+  io.lock("{folder}/", 0s) catch io.Error { reason: :busy, .. } {
+    fail CannotOpen { reason: "another command is using that folder" }
+  }
+}
+
+pub fn create(folder: Path, plan: Plan) -> Run {
+  io.make_folders(folder)
+  lock = lock_folder(folder)
+  state = State { progress: Progress.new(plan), pending: none }
+  io.save_new(state_file(folder), json.encode(state)) catch io.Error { reason: :exists, .. } {
+    fail CannotOpen { reason: "that folder already has a run. Resume it, or choose another folder" }
+  }
+
+  Run { folder, lock, state }
+}
+
+// Reads the state as it was last saved, even while the run goes on.
+pub fn load(folder: Path) -> State {
+  json.decode_saved<State>(io.read(state_file(folder))) catch json.Error(e) {
+    fail CannotOpen { reason: "the saved run is damaged: {e}" }
+  }
+}
+
+fn Run.save(edit self, take state: State) {
+  io.save(state_file(@folder), json.encode(state))
+  @state = state
+}
+
+pub fn Run.set_pending(edit self, pending: Pending) { @save(State { ..@state, pending }) }
+
+// Counts the pending shot, or with no verdict, forgets it because it never fired.
+pub fn Run.settle(edit self, verdict: Verdict?) {
+  require @state.pending is not none
+
+  var progress = copy @state.progress
+  if verdict is some(seen) { progress.count(seen) }
+  @save(State { progress, pending: none })
+}
