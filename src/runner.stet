@@ -1,0 +1,124 @@
+// Steps the gun through a run's plan.
+import io
+import rate_limit
+import system
+import tasks
+import ./gun { Gun, ShotId }
+import ./progress { Setting, Verdict }
+import ./saved_run { Pending, Run }
+
+const min_gap = 1s
+const max_misfires = 3  // in a row, before the run stops
+
+// Why a run stopped before its end.
+pub type Stop =
+  | device_reset(Setting)
+  | controller(problem: Text)
+  | in_doubt(Setting)  // The controller can't say what became of the pending shot.
+  | interrupted
+
+shared port Pace = rate_limit.Limiter
+
+// Fires the discharges that are left.
+pub fn carry_on(edit run: Run) fails Stop | io.Error {
+  with Pace = rate_limit.Limiter.new(rate_limit.WindowLimit { n: 1, per: min_gap }) {
+    var misfires = 0
+    while run.state.progress.next() is some(setting) {
+      if attempt(edit run, setting) is some(reason) {
+        misfires += 1
+        if misfires == max_misfires {
+          fail Stop.controller("the gun didn't fire in {max_misfires} tries: {reason}")
+        }
+      } else {
+        misfires = 0
+      }
+    }
+  }
+}
+
+// Tries the discharge that's due. If it certainly didn't fire and may be tried again, returns why.
+fn attempt(edit run: Run, setting: Setting) -> Text? {
+  confirm_level(setting)
+  shot = arm(setting)
+  wait_out_gap()
+
+  // With the shot's id on disk, a later run can always ask whether it fired.
+  run.set_pending(Pending { shot, is_acknowledged: false })
+  answer = Gun.fire(shot)
+  if answer is :fired { run.set_pending(Pending { shot, is_acknowledged: true }) }
+  if settle_pending(edit run) is not none { return none }
+
+  match answer {
+    :refused(reason) => fail Stop.controller("the controller refused to fire: {reason}")
+    :unclear(reason) => reason
+    :fired | :timed_out | :canceled | :malformed => fail Stop.interrupted
+  }
+}
+
+fn confirm_level(setting: Setting) {
+  match Gun.set_level(setting) {
+    :now_at(actual) => if actual != setting {
+      fail Stop.controller("asked for {setting}, but the controller set {actual}")
+    }
+    :failed(reason) => fail Stop.controller("the controller didn't confirm {setting}: {reason}")
+    :timed_out | :canceled | :malformed => fail Stop.interrupted
+  }
+}
+
+fn arm(setting: Setting) -> ShotId {
+  match Gun.arm(setting) {
+    :armed(shot) => shot
+    :failed(reason) => fail Stop.controller("the controller didn't arm the gun: {reason}")
+    :timed_out | :canceled | :malformed => fail Stop.interrupted
+  }
+}
+
+// The gap is counted from the arming, and not from the last fire command, which may have been held
+// up or sent by an earlier process. Arming cancels every earlier shot, so none can fire after it.
+fn wait_out_gap() {
+  Pace.pause(min_gap)
+  rate_limit.wait_for_turn(Pace) catch _ { fail Stop.interrupted }
+}
+
+// Finds out what became of the pending shot, and saves that. Returns none if it never fired.
+fn settle_pending(edit run: Run) -> Verdict? {
+  pending = run.state.pending else panic("a shot is pending")
+  setting = run.state.progress.next() else panic("a pending shot is for the discharge that's due")
+
+  // A fire command that wasn't answered may still be on its way.
+  if not pending.is_acknowledged { disarm() }
+
+  verdict: Verdict? = match Gun.read_back(pending.shot) {
+    :state(:passed) => :passed
+    :state(:glitched) => :glitched
+    :state(:reset) => :reset
+    :state(:canceled) if not pending.is_acknowledged => none
+    :state(:canceled) | :state(:armed) | :unknown => fail Stop.in_doubt(setting)
+    :failed(reason) => fail Stop.controller("the controller didn't give the result: {reason}")
+    :timed_out | :canceled | :malformed => fail Stop.interrupted
+  }
+
+  run.settle(verdict)
+  log_shot(run, setting, verdict)
+  if verdict == :reset { fail Stop.device_reset(setting) }
+  verdict
+}
+
+fn log_shot(run: Run, setting: Setting, verdict: Verdict?) {
+  line = if verdict is some(seen) {
+    "{setting}, discharge {run.state.progress.tally(setting).fired()}: {seen.name}"
+  } else {
+    "{setting}: didn't fire"
+  }
+
+  Log.line(system.unquoted_line(line))
+}
+
+// Once this has succeeded, no shot that was armed so far can fire.
+pub fn disarm() {
+  match Gun.disarm() {
+    :disarmed => {}
+    :failed(reason) => fail Stop.controller("the controller didn't disarm the gun: {reason}")
+    :timed_out | :canceled | :malformed => fail Stop.interrupted
+  }
+}
