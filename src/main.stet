@@ -1,38 +1,121 @@
 // The esd command. README.md describes its subcommands and exit codes.
 import cli
+import error
 import io
+import json
+import settings
 import system
+import ./gun { Gun }
 import ./plan { Plan }
+import ./report
+import ./runner { Stop }
+import ./saved_run { Run }
 
 // Runs a contact discharge test plan on the gun whose controller is at GUN_URL.
 data Options { command: Command }
 
 type Command =
-  | check(plan: cli.File)  // check a plan, without firing
+  | check(plan: cli.File)                          // check a plan, without firing
+  | run(plan: cli.File, folder: cli.File, Limits)  // start a run, and keep its progress in FOLDER
+
+data Limits is cli.Cli {
+  rate: gun.Rate = 10,  // the most requests that the controller takes in a second
+}
 
 Options is cli.Cli { command as "COMMAND" }
+
+table Exit     | code: u8 {
+  ok           | 0
+  not_passed   | 1
+  cannot_start | 2
+  device_reset | 3
+  stopped      | 4
+  in_doubt     | 5
+}
 
 // A command that couldn't start, so nothing was fired.
 data CannotStart { message: Text }
 
-fn read_plan(file: cli.File) -> Plan {
-  source = io.read(file.path()) catch e { fail CannotStart { message: "{e}" } }
-  plan.parse(source) catch e { fail CannotStart { message: "the plan isn't valid: {e}" } }
-}
-
-fn check_plan(file: cli.File) -> u8 {
-  Stdout.write(read_plan(file).summary())
-  0
-}
-
 fn say(message: Str) { Log.line("esd: {system.unquoted_line(message)}") }
+
+fn read_plan(file: cli.File) -> Plan {
+  plan.parse(io.read(file.path())) catch json.Error(e) {
+    fail CannotStart { message: "the plan isn't valid: {e}" }
+  }
+}
+
+fn find_controller(limits: Limits) -> gun.Controller {
+  url = settings.url("GUN_URL") else fail CannotStart { message: "GUN_URL isn't set" }
+  gun.controller_at(url, limits.rate)
+}
+
+fn check_plan(file: cli.File) -> Exit {
+  Stdout.write(read_plan(file).summary())
+  :ok
+}
+
+fn start_run(file: cli.File, folder: cli.File, limits: Limits) -> Exit {
+  controller = find_controller(limits)
+  var run = saved_run.create(folder.path(), read_plan(file))
+  with Gun = controller { drive(edit run) }
+}
+
+// However the run ends, the gun is disarmed and the report is printed.
+fn drive(edit run: Run) -> Exit {
+  exit = fire_the_rest(edit run)
+  runner.disarm() catch _ {
+    say("the gun may still be armed, since the controller didn't disarm it")
+  }
+
+  Stdout.write(report.for_every_pin(run.state.progress))
+  exit
+}
+
+fn fire_the_rest(edit run: Run) -> Exit {
+  runner.carry_on(edit run) catch failure {
+    (exit, message) = match failure {
+      Stop(stop) => explain(stop)
+      io.Error(e) => (Exit.stopped, "the run can't be saved: {e}. Resume it when that's fixed")
+    }
+
+    say(message)
+    return exit
+  }
+
+  if report.all_passed(run.state.progress) { :ok } else { :not_passed }
+}
+
+fn explain(stop: Stop) -> (Exit, Text) {
+  match stop {
+    :device_reset(setting) =>
+      (:device_reset, "the device reset on {setting}. Resume when it's ready")
+    :controller(problem) => (:stopped, "{problem}. Resume when that's fixed")
+    :interrupted => (:stopped, "aborted. The run can be resumed")
+    :in_doubt(setting) =>
+      (:in_doubt, "the controller can't say what became of the shot on {setting}")
+  }
+}
+
+fn perform(command: Command) -> Exit {
+  match command {
+    :check(file) => check_plan(file)
+    :run(file, folder, limits) => start_run(file, folder, limits)
+  }
+}
 
 fn main() -> u8 {
   options = cli.read<Options>("esd") catch e { return cli.report(e) }
-  match options.command {
-    :check(file) => check_plan(file)
-  } catch CannotStart(e) {
-    say(e.message)
-    2
+  exit = perform(options.command) catch failure {
+    say(match failure {
+      CannotStart(e) => e.message
+      saved_run.CannotOpen(e) => e.reason
+      io.Error(e) => "{e}"
+      settings.Invalid(e) => "{e}"
+      error.Error(e) => "GUN_URL isn't valid: {e}"
+    })
+
+    Exit.cannot_start
   }
+
+  exit.code
 }

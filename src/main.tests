@@ -1,12 +1,23 @@
-// These tests run the real main on a simulated machine.
-import server/scenarios { CommandResult, run_command, write_file }
+// These tests run the real main on a simulated machine, against the fake in bench.tests.
+import server/scenarios {
+  CommandResult, Peers, checkpoint, peer_address, run_command, set_peer, write_file,
+}
+import ./bench { Bench, planned }
 
 with scenarios
+with Peers = Bench {}
 
 const demo_plan: [u8] = embed "../demo/plan.json"
 
 fn on_bench(story: fn()) {
-  scenarios.run(main, autostart: false, files: [("plan.json", demo_plan)], story)
+  variables: [Str] = ["GUN_URL={peer_address("gun")}"]
+  scenarios.run(
+    main,
+    autostart: false,
+    settings: variables,
+    files: [("plan.json", demo_plan)],
+    story,
+  )
 }
 
 test "check describes a plan" {
@@ -31,5 +42,75 @@ test "check says what's wrong with a plan" {
 
     expect run_command("check x")
       == CommandResult { exit_code: 2, stderr: "esd: \"x\": no such file or folder\n" }
+  })
+}
+
+test "a run fires the whole plan, and reports on each pin" {
+  on_bench(() => {
+    Peers.verdicts[6] = "glitched"
+    run = run_command("run plan.json out")
+    expect Peers.fired == planned and Peers.armed is none
+    expect run.exit_code == 1
+    expect run.stderr.lines()[5] == "VBUS at 8000 V negative, discharge 1: glitched"
+    expect run.stdout == """
+      Pin VBUS (maximum 8000 V): glitched
+       level  polarity   fired  passed  glitched  reset
+      4000 V  positive  2 of 2       2         0      0
+      4000 V  negative  2 of 2       2         0      0
+      8000 V  positive  2 of 2       2         0      0
+      8000 V  negative  2 of 2       1         1      0
+
+      Pin D+ (maximum 2000 V): passed
+       level  polarity   fired  passed  glitched  reset
+      2000 V  negative  2 of 2       2         0      0
+      2000 V  positive  2 of 2       2         0      0
+
+      """
+  })
+}
+
+test "a second device can't be given the first one's results" {
+  on_bench(() => {
+    expect run_command("run plan.json out").exit_code == 0
+    expect run_command("run plan.json out") == CommandResult {
+      exit_code: 2,
+      stderr: "esd: that folder already has a run. Resume it, or choose another folder\n",
+    }
+  })
+}
+
+test "a plan with a level above its maximum never reaches the controller" {
+  on_bench(() => {
+    since = checkpoint()
+    write_file("high.json", demo_plan.replace("[2000]", "[2001]"))
+    expect run_command("run high.json out").exit_code == 2
+    expect since.outgoing_calls("").is_empty()
+  })
+}
+
+test "--rate limits the requests" {
+  on_bench(() => {
+    since = checkpoint()
+    expect run_command("run plan.json out --rate 1").exit_code == 0
+    calls = since.outgoing_calls("")
+    expect calls.size == 4 * 12 + 1
+    for i in 1..calls.size { expect calls[i].at - calls[i - 1].at >= 1000 }
+  })
+}
+
+test "a controller that's down stops the run, with a warning" {
+  on_bench(() => {
+    set_peer("gun", :down)
+    run = run_command("run plan.json out")
+    expect run.exit_code == 4 and run.stdout.starts_with("Pin VBUS (maximum 8000 V): unfinished")
+    expect run.stderr.contains("the controller didn't confirm VBUS at 4000 V positive")
+    expect run.stderr.contains("the gun may still be armed")
+  })
+}
+
+test "a run needs the controller's address" {
+  scenarios.run(main, autostart: false, files: [("plan.json", demo_plan)], () => {
+    expect run_command("run plan.json out")
+      == CommandResult { exit_code: 2, stderr: "esd: GUN_URL isn't set\n" }
   })
 }

@@ -1,0 +1,77 @@
+// A fake controller, with a device wired to it. It checks the rules at every discharge.
+import server/scenarios { FakeResponse, PeerRequest, Peers }
+
+// The discharges of demo/plan.json, written out by hand.
+pub const planned: List<Text> = [
+  "VBUS 4000 positive", "VBUS 4000 negative", "VBUS 4000 positive", "VBUS 4000 negative",
+  "VBUS 8000 positive", "VBUS 8000 negative", "VBUS 8000 positive", "VBUS 8000 negative",
+  "D+ 2000 negative", "D+ 2000 negative", "D+ 2000 positive", "D+ 2000 positive",
+]
+
+pub shared type Bench {
+  pub expected: List<Text> = planned,
+  pub verdicts: Map<Int, Text> = Map(),  // by the discharge's number, from 1. The others pass.
+  pub fired: List<Text> = [],
+  pub last_fired_at: Moment? = none,
+  pub level: Text = "",
+  pub armed: Text? = none,
+  pub shots: Map<Text, Text> = Map(),
+  pub armings: Int = 0,
+}
+
+fn refusal(reason: Str) -> FakeResponse {
+  FakeResponse { status: 409, body: "\{\"error\":\"{reason}\"\}" }
+}
+
+fn setting_in(request: PeerRequest) -> Text {
+  "{request.text_at("pin")} {request.int_at("volts")} {request.text_at("polarity")}"
+}
+
+fn Bench.disarm(edit self) {
+  if @armed.take() is some(shot) { @shots[shot] = "canceled" }
+}
+
+fn Bench.fire(edit self, shot: Str, now: Moment) {
+  expect @fired.size < @expected.size
+  expect @level == @expected[@fired.size]
+  if @last_fired_at is some(earlier) { expect now - earlier >= 1s }
+
+  @fired.push(@level)
+  @last_fired_at = now
+  @armed = none
+  @shots[shot] = @verdicts.get(@fired.size) else "passed"
+}
+
+pub Bench is Peers {
+  fn respond(edit self, request: PeerRequest) -> FakeResponse {
+    match request.route {
+      ["PUT", "level"] => {
+        @disarm()
+        @level = setting_in(request)
+        FakeResponse { body: request.body }
+      }
+      ["POST", "arm"] => {
+        @disarm()
+        if setting_in(request) != @level { return refusal("not at that level") }
+        @armings += 1
+        shot = "s{@armings}"
+        @shots[shot] = "armed"
+        @armed = shot
+        FakeResponse { body: "\{\"shot\":\"{shot}\"\}" }
+      }
+      ["POST", "shots", shot, "fire"] => {
+        if @armed != shot { return refusal("not armed") }
+        @fire(shot, request.at)
+        FakeResponse {}
+      }
+      ["POST", "disarm"] => {
+        @disarm()
+        FakeResponse {}
+      }
+      ["GET", "shots", shot] if @shots.get(shot) is some(state) => FakeResponse {
+        body: "\{\"state\":\"{state}\"\}",
+      }
+      else => FakeResponse { status: 404 }
+    }
+  }
+}
