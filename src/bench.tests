@@ -11,6 +11,7 @@ pub const planned: List<Text> = [
 pub shared type Bench {
   pub expected: List<Text> = planned,
   pub verdicts: Map<Int, Text> = Map(),  // by the discharge's number, from 1. The others pass.
+  pub gives_results: Bool = true,
   pub fired: List<Text> = [],
   pub last_fired_at: Moment? = none,
   pub level: Text = "",
@@ -68,6 +69,7 @@ pub Bench is Peers {
         @disarm()
         FakeResponse {}
       }
+      ["GET", ..] if not @gives_results => FakeResponse { status: 503 }
       ["GET", "shots", shot] if @shots.get(shot) is some(state) => FakeResponse {
         body: "\{\"state\":\"{state}\"\}",
       }

@@ -15,8 +15,10 @@ import ./saved_run { Run }
 data Options { command: Command }
 
 type Command =
-  | check(plan: cli.File)                          // check a plan, without firing
+  | check(plan: cli.File)  // check a plan, without firing
   | run(plan: cli.File, folder: cli.File, Limits)  // start a run, and keep its progress in FOLDER
+  | resume(plan: cli.File, folder: cli.File, Limits)  // carry on from where that run stopped
+  | report(folder: cli.File)  // print a run's report so far
 
 data Limits is cli.Cli {
   rate: gun.Rate = 10,  // the most requests that the controller takes in a second
@@ -60,6 +62,31 @@ fn start_run(file: cli.File, folder: cli.File, limits: Limits) -> Exit {
   with Gun = controller { drive(edit run) }
 }
 
+fn resume_run(file: cli.File, folder: cli.File, limits: Limits) -> Exit {
+  controller = find_controller(limits)
+  var run = saved_run.open(folder.path())
+
+  // Otherwise an engineer could lower a pin's maximum, and the run would keep to the old one.
+  if read_plan(file) != run.state.progress.plan {
+    fail CannotStart { message: "the plan has changed since this run began, so it needs a new run" }
+  }
+
+  with Gun = controller { drive(edit run) }
+}
+
+fn print_report(state: saved_run.State) {
+  Stdout.write(report.for_every_pin(state.progress))
+  if state.pending is not none and state.progress.next() is some(setting) {
+    Stdout.write("\nA shot on {setting} may have fired, and isn't counted yet.\n")
+  }
+}
+
+fn show_report(folder: cli.File) -> Exit {
+  state = saved_run.load(folder.path())
+  print_report(state)
+  if report.all_passed(state.progress) { :ok } else { :not_passed }
+}
+
 // However the run ends, the gun is disarmed and the report is printed.
 fn drive(edit run: Run) -> Exit {
   exit = fire_the_rest(edit run)
@@ -67,7 +94,7 @@ fn drive(edit run: Run) -> Exit {
     say("the gun may still be armed, since the controller didn't disarm it")
   }
 
-  Stdout.write(report.for_every_pin(run.state.progress))
+  print_report(run.state)
   exit
 }
 
@@ -100,6 +127,8 @@ fn perform(command: Command) -> Exit {
   match command {
     :check(file) => check_plan(file)
     :run(file, folder, limits) => start_run(file, folder, limits)
+    :resume(file, folder, limits) => resume_run(file, folder, limits)
+    :report(folder) => show_report(folder)
   }
 }
 

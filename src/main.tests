@@ -1,6 +1,7 @@
 // These tests run the real main on a simulated machine, against the fake in bench.tests.
 import server/scenarios {
-  CommandResult, Peers, checkpoint, peer_address, run_command, set_peer, write_file,
+  CommandResult, Peers, start_command, wait, checkpoint, peer_address, run_command, set_peer,
+  write_file,
 }
 import ./bench { Bench, planned }
 
@@ -112,5 +113,76 @@ test "a run needs the controller's address" {
   scenarios.run(main, autostart: false, files: [("plan.json", demo_plan)], () => {
     expect run_command("run plan.json out")
       == CommandResult { exit_code: 2, stderr: "esd: GUN_URL isn't set\n" }
+  })
+}
+
+test "after a reset, a resume goes on with the next discharge" {
+  on_bench(() => {
+    Peers.verdicts[3] = "reset"
+    run = run_command("run plan.json out")
+    expect run.exit_code == 3 and Peers.fired.size == 3
+    expect run.stderr.ends_with(
+      "the device reset on VBUS at 4000 V positive. Resume when it's ready\n"
+    )
+    expect run_command("report out") == CommandResult { exit_code: 1, stdout: run.stdout }
+
+    resumed = run_command("resume plan.json out")
+    expect resumed.exit_code == 1 and Peers.fired == planned
+    expect resumed.stdout.starts_with("Pin VBUS (maximum 8000 V): reset\n")
+  })
+}
+
+test "resuming a finished run fires nothing" {
+  on_bench(() => {
+    run = run_command("run plan.json out")
+    expect run_command("resume plan.json out") == CommandResult { stdout: run.stdout }
+    expect run_command("report out") == CommandResult { stdout: run.stdout }
+  })
+}
+
+test "a reset that wasn't read back stops the resume that finds it" {
+  on_bench(() => {
+    Peers.verdicts[1] = "reset"
+    Peers.gives_results = false
+    run = run_command("run plan.json out")
+    expect run.exit_code == 4
+    expect run.stdout.ends_with(
+      "A shot on VBUS at 4000 V positive may have fired, and isn't counted yet.\n"
+    )
+
+    Peers.gives_results = true
+    expect run_command("resume plan.json out").exit_code == 3 and Peers.fired.size == 1
+    expect run_command("resume plan.json out").exit_code == 1 and Peers.fired == planned
+  })
+}
+
+test "a resume refuses a changed plan, a missing run and a damaged one" {
+  on_bench(() => {
+    Peers.verdicts[1] = "reset"
+    expect run_command("run plan.json out").exit_code == 3
+
+    write_file("lower.json", demo_plan.replace("8000", "6000"))
+    expect run_command("resume lower.json out") == CommandResult {
+      exit_code: 2,
+      stderr: "esd: the plan has changed since this run began, so it needs a new run\n",
+    }
+
+    expect run_command("resume plan.json elsewhere").exit_code == 2
+
+    write_file("out/run.json", "\{")
+    damaged = run_command("resume plan.json out")
+    expect damaged.exit_code == 2 and damaged.stderr.contains("the saved run is damaged")
+    expect Peers.fired.size == 1
+  })
+}
+
+test "only one command at a time drives a run, though its report can be read" {
+  on_bench(() => {
+    first = start_command("run plan.json out")
+    wait(3s)
+    expect run_command("resume plan.json out")
+      == CommandResult { exit_code: 2, stderr: "esd: another command is using that folder\n" }
+    expect run_command("report out").stdout.contains("1 of 2")
+    expect first.wait_for_exit(1m) == 0 and Peers.fired == planned
   })
 }

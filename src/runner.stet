@@ -19,8 +19,10 @@ pub type Stop =
 
 shared port Pace = rate_limit.Limiter
 
-// Fires the discharges that are left.
+// Settles any shot that an earlier process left pending, and fires the discharges that are left.
 pub fn carry_on(edit run: Run) fails Stop | io.Error {
+  if run.state.pending is not none { _ = settle_pending(edit run) }
+
   with Pace = rate_limit.Limiter.new(rate_limit.WindowLimit { n: 1, per: min_gap }) {
     var misfires = 0
     while run.state.progress.next() is some(setting) {

@@ -41,6 +41,11 @@ pub fn create(folder: Path, plan: Plan) -> Run {
   Run { folder, lock, state }
 }
 
+pub fn open(folder: Path) -> Run {
+  lock = lock_folder(folder)
+  Run { folder, lock, state: load(folder) }
+}
+
 // Reads the state as it was last saved, even while the run goes on.
 pub fn load(folder: Path) -> State {
   json.decode_saved<State>(io.read(state_file(folder))) catch json.Error(e) {
