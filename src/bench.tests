@@ -11,6 +11,7 @@ pub const planned: List<Text> = [
 pub shared type Bench {
   pub expected: List<Text> = planned,
   pub verdicts: Map<Int, Text> = Map(),  // by the discharge's number, from 1. The others pass.
+  pub fire_reply_ms: Int = 0,
   pub gives_results: Bool = true,
   pub fired: List<Text> = [],
   pub last_fired_at: Moment? = none,
@@ -63,7 +64,7 @@ pub Bench is Peers {
       ["POST", "shots", shot, "fire"] => {
         if @armed != shot { return refusal("not armed") }
         @fire(shot, request.at)
-        FakeResponse {}
+        FakeResponse { delay_ms: @fire_reply_ms }
       }
       ["POST", "disarm"] => {
         @disarm()

@@ -4,7 +4,9 @@ import error
 import io
 import json
 import settings
+import sockets
 import system
+import tasks
 import ./gun { Gun }
 import ./plan { Plan }
 import ./report
@@ -90,7 +92,7 @@ fn show_report(folder: cli.File) -> Exit {
 // However the run ends, the gun is disarmed and the report is printed.
 fn drive(edit run: Run) -> Exit {
   exit = fire_the_rest(edit run)
-  runner.disarm() catch _ {
+  as_cleanup(() => runner.disarm()) catch _ {
     say("the gun may still be armed, since the controller didn't disarm it")
   }
 
@@ -101,6 +103,8 @@ fn drive(edit run: Run) -> Exit {
 fn fire_the_rest(edit run: Run) -> Exit {
   runner.carry_on(edit run) catch failure {
     (exit, message) = match failure {
+      Stop(:device_reset(setting)) => explain(:device_reset(setting))
+      _ if tasks.is_canceled() => explain(:interrupted)  // An abort makes calls and saves fail.
       Stop(stop) => explain(stop)
       io.Error(e) => (Exit.stopped, "the run can't be saved: {e}. Resume it when that's fixed")
     }
@@ -129,12 +133,7 @@ fn perform(command: Command) -> Exit {
     :run(file, folder, limits) => start_run(file, folder, limits)
     :resume(file, folder, limits) => resume_run(file, folder, limits)
     :report(folder) => show_report(folder)
-  }
-}
-
-fn main() -> u8 {
-  options = cli.read<Options>("esd") catch e { return cli.report(e) }
-  exit = perform(options.command) catch failure {
+  } catch failure {
     say(match failure {
       CannotStart(e) => e.message
       saved_run.CannotOpen(e) => e.reason
@@ -143,8 +142,13 @@ fn main() -> u8 {
       error.Error(e) => "GUN_URL isn't valid: {e}"
     })
 
-    Exit.cannot_start
+    :cannot_start
   }
+}
 
+fn main() -> u8 {
+  options = cli.read<Options>("esd") catch e { return cli.report(e) }
+  (exit, abort) = sockets.until_signal([:int, :term, :hup], 10s, () => perform(options.command))
+  if abort is some(signal) { Signals.exit_with_signal(signal) }
   exit.code
 }

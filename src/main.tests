@@ -186,3 +186,34 @@ test "only one command at a time drives a run, though its report can be read" {
     expect first.wait_for_exit(1m) == 0 and Peers.fired == planned
   })
 }
+
+test "whenever it's aborted, it fires no more, disarms, counts every shot and can be resumed" {
+  on_bench(() => {
+    Peers.fire_reply_ms = 400  // Some of the aborts come while the gun is firing.
+    process = start_command("run plan.json out")
+    wait(200ms * each(1..16))
+    fired = Peers.fired.size
+    process.signal(:int)
+
+    expect process.wait_for_exit(1s) == 130
+    expect process.stderr().ends_with("esd: aborted. The run can be resumed\n")
+    expect Peers.fired.size == fired and Peers.armed is none
+    expect process.stdout().count("1 of 2") == fired
+    expect not process.stdout().contains("may have fired")
+
+    expect run_command("resume plan.json out").exit_code == 0 and Peers.fired == planned
+  })
+}
+
+test "an abort doesn't wait long for a controller that hangs" {
+  on_bench(() => {
+    process = start_command("run plan.json out")
+    wait(500ms)
+    set_peer("gun", :stall)
+    wait(1s)
+    process.signal(:term)
+    expect process.wait_for_exit(6s) == 143
+    expect process.stderr().contains("the gun may still be armed")
+    expect process.stdout().contains("may have fired")
+  })
+}

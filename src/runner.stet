@@ -2,7 +2,6 @@
 import io
 import rate_limit
 import system
-import tasks
 import ./gun { Gun, ShotId }
 import ./progress { Setting, Verdict }
 import ./saved_run { Pending, Run }
@@ -47,8 +46,14 @@ fn attempt(edit run: Run, setting: Setting) -> Text? {
   // With the shot's id on disk, a later run can always ask whether it fired.
   run.set_pending(Pending { shot, is_acknowledged: false })
   answer = Gun.fire(shot)
-  if answer is :fired { run.set_pending(Pending { shot, is_acknowledged: true }) }
-  if settle_pending(edit run) is not none { return none }
+
+  // An abort waits for this, since the controller may be switched off before the resume.
+  verdict = as_cleanup(() => {
+    if answer is :fired { run.set_pending(Pending { shot, is_acknowledged: true }) }
+    settle_pending(edit run)
+  })
+
+  if verdict is not none { return none }
 
   match answer {
     :refused(reason) => fail Stop.controller("the controller refused to fire: {reason}")
