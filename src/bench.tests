@@ -33,6 +33,13 @@ fn Bench.disarm(edit self) {
   if @armed.take() is some(shot) { @shots[shot] = "canceled" }
 }
 
+// The controller forgets its shots, but doesn't use their ids again.
+pub fn Bench.restart(edit self) {
+  @shots = Map()
+  @armed = none
+  @level = ""
+}
+
 fn Bench.fire(edit self, shot: Str, now: Moment) {
   expect @fired.size < @expected.size
   expect @level == @expected[@fired.size]

@@ -9,6 +9,7 @@ import system
 import tasks
 import ./gun { Gun }
 import ./plan { Plan }
+import ./progress { Verdict }
 import ./report
 import ./runner { Stop }
 import ./saved_run { Run }
@@ -21,6 +22,14 @@ type Command =
   | run(plan: cli.File, folder: cli.File, Limits)  // start a run, and keep its progress in FOLDER
   | resume(plan: cli.File, folder: cli.File, Limits)  // carry on from where that run stopped
   | report(folder: cli.File)  // print a run's report so far
+  | settle(folder: cli.File, result: Observed, Limits)  // say what became of a shot that's in doubt
+
+table Observed | verdict: Verdict? {
+  passed       | :passed
+  glitched     | :glitched
+  reset        | :reset
+  not_fired    | none
+}
 
 data Limits is cli.Cli {
   rate: gun.Rate = 10,  // the most requests that the controller takes in a second
@@ -76,6 +85,20 @@ fn resume_run(file: cli.File, folder: cli.File, limits: Limits) -> Exit {
   with Gun = controller { drive(edit run) }
 }
 
+fn settle_shot(folder: cli.File, observed: Observed, limits: Limits) -> Exit {
+  controller = find_controller(limits)
+  var run = saved_run.open(folder.path())
+  with Gun = controller {
+    runner.settle_by_hand(edit run, observed.verdict) catch Stop(stop) {
+      (exit, message) = explain(stop)
+      say(message)
+      return exit
+    }
+  }
+
+  :ok
+}
+
 fn print_report(state: saved_run.State) {
   Stdout.write(report.for_every_pin(state.progress))
   if state.pending is not none and state.progress.next() is some(setting) {
@@ -122,8 +145,10 @@ fn explain(stop: Stop) -> (Exit, Text) {
       (:device_reset, "the device reset on {setting}. Resume when it's ready")
     :controller(problem) => (:stopped, "{problem}. Resume when that's fixed")
     :interrupted => (:stopped, "aborted. The run can be resumed")
-    :in_doubt(setting) =>
-      (:in_doubt, "the controller can't say what became of the shot on {setting}")
+    :in_doubt(setting) => (
+      :in_doubt,
+      "the controller can't say what became of the shot on {setting}. Settle it, and then resume",
+    )
   }
 }
 
@@ -133,10 +158,12 @@ fn perform(command: Command) -> Exit {
     :run(file, folder, limits) => start_run(file, folder, limits)
     :resume(file, folder, limits) => resume_run(file, folder, limits)
     :report(folder) => show_report(folder)
+    :settle(folder, observed, limits) => settle_shot(folder, observed, limits)
   } catch failure {
     say(match failure {
       CannotStart(e) => e.message
       saved_run.CannotOpen(e) => e.reason
+      runner.NotTaken(reason) => "{reason.message}"
       io.Error(e) => "{e}"
       settings.Invalid(e) => "{e}"
       error.Error(e) => "GUN_URL isn't valid: {e}"

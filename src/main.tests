@@ -1,7 +1,7 @@
 // These tests run the real main on a simulated machine, against the fake in bench.tests.
 import server/scenarios {
-  CommandResult, Peers, start_command, wait, checkpoint, peer_address, run_command, set_peer,
-  write_file,
+  CommandResult, Peers, start_command, wait, wait_for, checkpoint, peer_address, run_command,
+  set_peer, write_file,
 }
 import ./bench { Bench, planned }
 
@@ -215,5 +215,73 @@ test "an abort doesn't wait long for a controller that hangs" {
     expect process.wait_for_exit(6s) == 143
     expect process.stderr().contains("the gun may still be armed")
     expect process.stdout().contains("may have fired")
+  })
+}
+
+// Kills a run once the gun has fired, before the controller's reply to that arrives.
+fn kill_while_firing() {
+  Peers.fire_reply_ms = 500
+  process = start_command("run plan.json out")
+  wait_for(5s, () => Peers.fired.size == 1)
+  process.signal(:kill)
+  expect process.wait_for_exit(1s) == 137
+}
+
+test "a shot that the controller forgot stops the run until the engineer settles it" {
+  on_bench(() => {
+    kill_while_firing()
+    Peers.restart()
+    expect run_command("resume plan.json out").exit_code == 5 and Peers.fired.size == 1
+
+    expect run_command("settle out glitched")
+      == CommandResult { stderr: "VBUS at 4000 V positive, discharge 1: glitched\n" }
+    resumed = run_command("resume plan.json out")
+    expect resumed.exit_code == 1 and Peers.fired == planned
+    expect resumed.stdout.lines()[2]
+      == "4000 V  positive  2 of 2       1         1      0  (1 entered by hand)"
+  })
+}
+
+test "a shot that's settled as not fired is tried again" {
+  on_bench(() => {
+    process = start_command("run plan.json out")
+    wait(500ms)
+    set_peer("gun", :down)
+    expect process.wait_for_exit(1m) == 4 and Peers.fired.is_empty()
+
+    Peers.restart()
+    set_peer("gun", :ok)
+    expect run_command("settle out not-fired").exit_code == 0
+    expect run_command("resume plan.json out").exit_code == 0 and Peers.fired == planned
+  })
+}
+
+test "the engineer can't overrule the controller" {
+  on_bench(() => {
+    Peers.verdicts[1] = "glitched"
+    kill_while_firing()
+    expect run_command("settle out passed") == CommandResult {
+      exit_code: 2,
+      stderr: "esd: the controller knows what became of that shot, so just resume\n",
+    }
+
+    expect run_command("resume plan.json out").exit_code == 1 and Peers.fired == planned
+    expect run_command("settle out passed")
+      == CommandResult { exit_code: 2, stderr: "esd: no shot is in doubt\n" }
+  })
+}
+
+test "a shot that the controller said it fired can't be settled as not fired" {
+  on_bench(() => {
+    Peers.gives_results = false
+    expect run_command("run plan.json out").exit_code == 4
+    expect run_command("settle out passed").exit_code == 4
+
+    Peers.restart()
+    Peers.gives_results = true
+    expect run_command("settle out not-fired") == CommandResult {
+      exit_code: 2,
+      stderr: "esd: the controller said that the shot fired, so give what the device did\n",
+    }
   })
 }

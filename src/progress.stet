@@ -14,8 +14,9 @@ pub Setting is Shown {
 // What the device did after a discharge.
 pub type Verdict = passed | glitched | reset
 
-// The verdicts of the discharges at one setting.
-pub data Tally { passed: Size = 0, glitched: Size = 0, reset: Size = 0 }
+// The verdicts of the discharges at one setting. `by_hand` says how many of them came from the
+// engineer, and not from the controller.
+pub data Tally { passed: Size = 0, glitched: Size = 0, reset: Size = 0, by_hand: Size = 0 }
 
 pub fn Tally.fired(self) -> Int { @passed + @glitched + @reset }
 
@@ -100,7 +101,7 @@ fn next_polarity(tallies: Map<Setting, Tally>, pin: Pin, volts: Volts) -> Polari
 }
 
 // Counts the discharge that was due.
-pub fn Progress.count(edit self, verdict: Verdict) {
+pub fn Progress.count(edit self, verdict: Verdict, by_hand: Bool = false) {
   require @next() is not none
   claim @plan == old @plan
 
@@ -112,10 +113,12 @@ pub fn Progress.count(edit self, verdict: Verdict) {
     now.passed == was.passed + (if verdict is :passed { added } else { 0 })
       and now.glitched == was.glitched + (if verdict is :glitched { added } else { 0 })
       and now.reset == was.reset + (if verdict is :reset { added } else { 0 })
+      and now.by_hand == was.by_hand + (if by_hand { added } else { 0 })
   }
 
   due = @next() else panic("a discharge is due")
   edit tally = @tallies.get_or_insert(due, Tally {})
+  if by_hand { tally.by_hand += 1 }
   match verdict {
     :passed => tally.passed += 1
     :glitched => tally.glitched += 1

@@ -47,14 +47,16 @@ fn for_pin(progress: Progress, pin: Pin) -> Text {
   for volts in pin.levels {
     for polarity in pin.polarities {
       tally = progress.tally(Setting { pin: pin.name, volts, polarity })
-      rows.push([
+      var row: List<Text> = [
         "{volts} V",
         polarity.name,
         "{tally.fired()} of {pin.count}",
         "{tally.passed}",
         "{tally.glitched}",
         "{tally.reset}",
-      ])
+      ]
+      if tally.by_hand > 0 { row.push("({tally.by_hand} entered by hand)") }
+      rows.push(row)
     }
   }
 

@@ -87,28 +87,57 @@ fn wait_out_gap() {
   rate_limit.wait_for_turn(Pace) catch _ { fail Stop.interrupted }
 }
 
-// Finds out what became of the pending shot, and saves that. Returns none if it never fired.
-fn settle_pending(edit run: Run) -> Verdict? {
-  pending = run.state.pending else panic("a shot is pending")
-  setting = run.state.progress.next() else panic("a pending shot is for the discharge that's due")
+// What became of a shot, as far as the controller can say.
+type Fate = known(Verdict?) | unknown  // A shot that never fired has no verdict.
 
+fn find_out(pending: Pending) -> Fate {
   // A fire command that wasn't answered may still be on its way.
   if not pending.is_acknowledged { disarm() }
 
-  verdict: Verdict? = match Gun.read_back(pending.shot) {
-    :state(:passed) => :passed
-    :state(:glitched) => :glitched
-    :state(:reset) => :reset
-    :state(:canceled) if not pending.is_acknowledged => none
-    :state(:canceled) | :state(:armed) | :unknown => fail Stop.in_doubt(setting)
+  match Gun.read_back(pending.shot) {
+    :state(:passed) => :known(:passed)
+    :state(:glitched) => :known(:glitched)
+    :state(:reset) => :known(:reset)
+    :state(:canceled) => if pending.is_acknowledged { :unknown } else { :known(none) }
+    :unknown => :unknown
+    :state(:armed) => fail Stop.controller("the controller says that the shot is still armed")
     :failed(reason) => fail Stop.controller("the controller didn't give the result: {reason}")
     :timed_out | :canceled | :malformed => fail Stop.interrupted
   }
+}
 
+// Finds out what became of the pending shot, and saves that. Returns none if it never fired.
+fn settle_pending(edit run: Run) -> Verdict? {
+  (pending, setting) = pending_shot(run)
+  :known(verdict) = find_out(pending) else fail Stop.in_doubt(setting)
   run.settle(verdict)
   log_shot(run, setting, verdict)
   if verdict == :reset { fail Stop.device_reset(setting) }
   verdict
+}
+
+// Why the engineer's word about a shot wasn't taken.
+pub table NotTaken | message: Str {
+  nothing_pending  | "no shot is in doubt"
+  controller_knows | "the controller knows what became of that shot, so just resume"
+  did_fire         | "the controller said that the shot fired, so give what the device did"
+}
+
+// Takes the engineer's word for a shot that the controller can't account for.
+pub fn settle_by_hand(edit run: Run, verdict: Verdict?) {
+  if run.state.pending is none { fail NotTaken.nothing_pending }
+
+  (pending, setting) = pending_shot(run)
+  if find_out(pending) is :known(_) { fail NotTaken.controller_knows }
+  if pending.is_acknowledged and verdict is none { fail NotTaken.did_fire }
+  run.settle(verdict, by_hand: true)
+  log_shot(run, setting, verdict)
+}
+
+fn pending_shot(run: Run) -> (Pending, Setting) {
+  pending = run.state.pending else panic("a shot is pending")
+  setting = run.state.progress.next() else panic("a pending shot is for the discharge that's due")
+  (pending, setting)
 }
 
 fn log_shot(run: Run, setting: Setting, verdict: Verdict?) {

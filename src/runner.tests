@@ -159,8 +159,14 @@ test "a shot that the controller can't account for is neither counted nor repeat
   ending: List<Exchange> = each(
     [fire("s1"), Exchange { request: "GET /shots/s1", status: 404 }],
     [fire("s1"), state("s1", "canceled")],
-    [fire("s1", 0), disarmed(), state("s1", "armed")],
+    [fire("s1", 0), disarmed(), Exchange { request: "GET /shots/s1", status: 404 }],
   )
   _ = play(armed("positive", "s1") + ending, :in_doubt(positive))
+  expect tally(positive) == Tally {} and saved_run.load("run").pending?.shot == "s1"
+}
+
+test "a shot that's still armed after a disarm is neither counted nor repeated" {
+  script = armed("positive", "s1") + [fire("s1", 0), disarmed(), state("s1", "armed")]
+  _ = play(script, :controller("the controller says that the shot is still armed"))
   expect tally(positive) == Tally {} and saved_run.load("run").pending?.shot == "s1"
 }

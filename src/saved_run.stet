@@ -61,10 +61,10 @@ fn Run.save(edit self, take state: State) {
 pub fn Run.set_pending(edit self, pending: Pending) { @save(State { ..@state, pending }) }
 
 // Counts the pending shot, or with no verdict, forgets it because it never fired.
-pub fn Run.settle(edit self, verdict: Verdict?) {
+pub fn Run.settle(edit self, verdict: Verdict?, by_hand: Bool = false) {
   require @state.pending is not none
 
   var progress = copy @state.progress
-  if verdict is some(seen) { progress.count(seen) }
+  if verdict is some(seen) { progress.count(seen, by_hand) }
   @save(State { progress, pending: none })
 }
