@@ -14,7 +14,7 @@ pub shared type Bench {
   pub fire_reply_ms: Int = 0,
   pub gives_results: Bool = true,
   pub fired: List<Text> = [],
-  pub last_fired_at: Moment? = none,
+  pub last_fired_at: MonotonicTime? = none,
   pub level: Text = "",
   pub armed: Text? = none,
   pub shots: Map<Text, Text> = Map(),
@@ -40,7 +40,8 @@ pub fn Bench.restart(edit self) {
   @level = ""
 }
 
-fn Bench.fire(edit self, shot: Str, now: Moment) {
+fn Bench.fire(edit self, shot: Str) {
+  now = Clock.monotonic()
   expect @fired.size < @expected.size
   expect @level == @expected[@fired.size]
   if @last_fired_at is some(earlier) { expect now - earlier >= 1s }
@@ -70,7 +71,7 @@ pub Bench is Peers {
       }
       ["POST", "shots", shot, "fire"] => {
         if @armed != shot { return refusal("not armed") }
-        @fire(shot, request.at)
+        @fire(shot)
         FakeResponse { delay_ms: @fire_reply_ms }
       }
       ["POST", "disarm"] => {

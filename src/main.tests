@@ -1,7 +1,8 @@
 // These tests run the real main on a simulated machine, against the fake in bench.tests.
+import tasks
 import server/scenarios {
-  CommandResult, Peers, start_command, wait, wait_for, checkpoint, peer_address, run_command,
-  set_peer, write_file,
+  CommandResult, Peers, start_command, wait, wait_for, move_clock, read_file, checkpoint,
+  peer_address, run_command, set_peer, write_file,
 }
 import ./bench { Bench, planned }
 
@@ -283,5 +284,111 @@ test "a shot that the controller said it fired can't be settled as not fired" {
       exit_code: 2,
       stderr: "esd: the controller said that the shot fired, so give what the device did\n",
     }
+  })
+}
+
+// ## Faults
+// The bench checks the gap, the level and the order at every discharge.
+
+const short_plan = `{"pins":[{"name":"A","max_volts":500,"levels":[500],"polarities":["negative","positive"],"count":2}]}`
+
+const short_planned: List<Text> = [
+  "A 500 negative", "A 500 positive", "A 500 negative", "A 500 positive",
+]
+
+fn on_short_plan(story: fn()) {
+  on_bench(() => {
+    write_file("plan.json", short_plan)
+    Peers.expected = short_planned
+    Peers.verdicts[2] = "glitched"
+    story()
+  })
+}
+
+fn start_or_resume() -> CommandResult {
+  verb = if read_file("out/run.json") is none { "run" } else { "resume" }
+  run_command("{verb} plan.json out")
+}
+
+fn expect_exact_finish() {
+  run = start_or_resume()
+  wait(1m)  // Any request that was held up arrives in this time.
+  expect Peers.fired == short_planned
+  expect run.exit_code == 1 and run.stdout == """
+    Pin A (maximum 500 V): glitched
+    level  polarity   fired  passed  glitched  reset
+    500 V  negative  2 of 2       2         0      0
+    500 V  positive  2 of 2       1         1      0
+
+    """
+}
+
+test "whatever fails in a run and its resume, each discharge is fired and counted once" {
+  set_time_limit(300s)
+  on_short_plan(() => {
+    simulate(() => for _ in 0..2 { _ = start_or_resume() })
+    expect_exact_finish()
+  })
+}
+
+test "a flaky controller that acts on requests late can't break the rules" (percent: Flakiness) {
+  set_time_limit(300s)
+  on_short_plan(() => {
+    set_peer("gun", :flaky(percent))
+    for _ in 0..6 { _ = start_or_resume() }
+    set_peer("gun", :ok)
+    wait(1m)
+    expect_exact_finish()
+  })
+}
+
+type Flakiness = Int where 10 <= it <= 60
+
+test "a fire command that arrives during the resume doesn't fire" {
+  on_short_plan(() => {
+    process = start_command("run plan.json out")
+    wait(500ms)
+    set_peer("gun", :slow(each(100ms, 700ms, 1500ms)))
+    wait(550ms)
+    process.signal(:kill)
+    expect process.wait_for_exit(1s) == 137
+
+    set_peer("gun", :ok)
+    expect_exact_finish()
+  })
+}
+
+test "a resume keeps the gap, whichever way the clock has been set" {
+  on_short_plan(() => {
+    kill_while_firing()
+    move_clock(each(-1h, 1h))
+    expect_exact_finish()
+  })
+}
+
+test "two engineers who start the same run at once don't double it" {
+  set_time_limit(300s)
+  on_short_plan(() => {
+    runs = simulate(only: [], () => tasks.map_index(2, _ => run_command("run plan.json out")))
+    expect runs.map(run => run.exit_code).sorted() == [1, 2]
+    expect_exact_finish()
+  })
+}
+
+test "two different runs on one gun still keep the gap, and count their own shots" {
+  on_bench(() => {
+    write_file("plan.json", short_plan.replace(`,"positive"`, ""))
+    Peers.expected = List.filled(4, "A 500 negative")
+    first = start_command("run plan.json out0")
+    wait(each(100ms, 900ms, 1100ms, 1900ms))
+    second = start_command("run plan.json out1")
+
+    // The second cancels the first one's shot. The first then disarms the gun as it stops, which
+    // stops the second too if that has a shot armed just then.
+    expect first.wait_for_exit(1m) == 4
+    exit_code = second.wait_for_exit(1m)
+    expect exit_code == if second.stdout().contains("2 of 2") { 0 } else { 4 }
+    for i in 0..2 { expect run_command("resume plan.json out{i}").exit_code == 0 }
+    expect Peers.fired.size == 4
   })
 }
