@@ -14,6 +14,12 @@ import ./report
 import ./runner { Stop }
 import ./saved_run { Run }
 
+// The runner's claims cover every discharge, since nothing else can cause one.
+claim never uses Gun.fire except [runner.attempt]
+claim never uses Gun.set_level except [runner.carry_on]
+claim never uses Gun.arm except [runner.carry_on]
+claim never uses runner.attempt except [runner.carry_on]
+
 // Runs a contact discharge test plan on the gun whose controller is at GUN_URL.
 data Options { command: Command }
 

@@ -3,7 +3,7 @@ import io
 import rate_limit
 import system
 import ./gun { Gun, ShotId }
-import ./progress { Setting, Verdict }
+import ./progress { Setting, Verdict, is_safe }
 import ./saved_run { Pending, Run }
 
 const min_gap = 1s
@@ -20,11 +20,25 @@ shared port Pace = rate_limit.Limiter
 
 // Settles any shot that an earlier process left pending, and fires the discharges that are left.
 pub fn carry_on(edit run: Run) fails Stop | io.Error {
+  // The gun is never set or armed above a pin's maximum.
+  claim before Gun.set_level(setting) { is_safe((old run).state.progress.plan, setting) }
+  claim before Gun.arm(setting) { is_safe((old run).state.progress.plan, setting) }
+
+  // Nothing is fired once the device is known to have reset.
+  claim before Gun.fire(_) { Gun.read_back never returned :state(:reset) }
+
+  // It only succeeds once the whole plan has been counted.
+  claim run.state.progress.plan == (old run).state.progress.plan
+  claim if succeeds { run.state.progress.next() is none }
+
   if run.state.pending is not none { _ = settle_pending(edit run) }
 
   with Pace = rate_limit.Limiter.new(rate_limit.WindowLimit { n: 1, per: min_gap }) {
     var misfires = 0
     while run.state.progress.next() is some(setting) {
+      invariant run.state.progress.plan == (old run).state.progress.plan
+      invariant run.state.pending is none
+
       if attempt(edit run, setting) is some(reason) {
         misfires += 1
         if misfires == max_misfires {
@@ -39,6 +53,31 @@ pub fn carry_on(edit run: Run) fails Stop | io.Error {
 
 // Tries the discharge that's due. If it certainly didn't fire and may be tried again, returns why.
 fn attempt(edit run: Run, setting: Setting) -> Text? {
+  proved require run.state.progress.next() == setting and run.state.pending is none
+
+  // The controller confirms the level, and then arms the shot at that level, before it's fired.
+  claim before Gun.arm(_) { last Gun.set_level(setting) returned :now_at(setting) }
+  claim before Gun.fire(shot) {
+    last Gun.set_level(setting) returned :now_at(setting)
+      and last Gun.arm(setting) returned :armed(shot)
+  }
+
+  // The shot is fired once, after the gap and after its id has been saved.
+  claim Gun.fire.calls.size <= 1
+  claim before Gun.fire(_) {
+    after Gun.arm(_) returned _ { wait_out_gap returned _ }
+  }
+
+  claim before Gun.fire(shot) {
+    any Run.set_pending(_, pending) returned _ { pending.shot == shot }
+  }
+
+  // It's only tried again if the controller says that it was canceled.
+  claim if succeeds and result is not none { last Gun.read_back(_) returned :state(:canceled) }
+
+  claim run.state.progress.plan == (old run).state.progress.plan
+  claim if succeeds { run.state.pending is none }
+
   confirm_level(setting)
   shot = arm(setting)
   wait_out_gap()
@@ -83,6 +122,9 @@ fn arm(setting: Setting) -> ShotId {
 // The gap is counted from the arming, and not from the last fire command, which may have been held
 // up or sent by an earlier process. Arming cancels every earlier shot, so none can fire after it.
 fn wait_out_gap() {
+  claim before rate_limit.wait_for_turn(_, _) { Pace.pause(1s) called }
+  claim if succeeds { rate_limit.wait_for_turn returned _ }
+
   Pace.pause(min_gap)
   rate_limit.wait_for_turn(Pace) catch _ { fail Stop.interrupted }
 }
@@ -108,6 +150,9 @@ fn find_out(pending: Pending) -> Fate {
 
 // Finds out what became of the pending shot, and saves that. Returns none if it never fired.
 fn settle_pending(edit run: Run) -> Verdict? {
+  claim run.state.progress.plan == (old run).state.progress.plan
+  claim if succeeds { run.state.pending is none }
+
   (pending, setting) = pending_shot(run)
   :known(verdict) = find_out(pending) else fail Stop.in_doubt(setting)
   run.settle(verdict)

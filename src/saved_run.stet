@@ -63,6 +63,8 @@ pub fn Run.set_pending(edit self, pending: Pending) { @save(State { ..@state, pe
 // Counts the pending shot, or with no verdict, forgets it because it never fired.
 pub fn Run.settle(edit self, verdict: Verdict?, by_hand: Bool = false) {
   require @state.pending is not none
+  claim @state.progress.plan == old @state.progress.plan
+  claim if succeeds { @state.pending is none }
 
   var progress = copy @state.progress
   if verdict is some(seen) { progress.count(seen, by_hand) }
