@@ -1,0 +1,70 @@
+#!/usr/bin/env python3
+# Runs the built program against the simulated gun, on a real socket and in real time.
+import json
+import os
+import pathlib
+import signal
+import subprocess
+import sys
+import threading
+import time
+
+demo = pathlib.Path(__file__).resolve().parent.parent / "demo"
+sys.dont_write_bytecode = True
+sys.path.insert(0, str(demo))
+import simulated_gun
+
+gun = simulated_gun.Gun({2: "glitched", 3: "reset", 14: "reset"})
+server = simulated_gun.make_server(gun, int(os.environ["PORT"]))
+threading.Thread(target=server.serve_forever, daemon=True).start()
+os.environ["GUN_URL"] = f"http://127.0.0.1:{server.server_port}"
+
+
+def start(*arguments):
+    return subprocess.Popen([os.environ["PROGRAM"], *arguments], stdout=subprocess.PIPE, text=True)
+
+
+def finish(process, exit_code):
+    output, _ = process.communicate(timeout=120)
+    assert process.returncode == exit_code, (process.args, process.returncode)
+    return output
+
+
+def stop_after(count, process, how):
+    while len(gun.fired) < count:
+        assert process.poll() is None, process.returncode
+        time.sleep(0.001)
+    process.send_signal(how)
+    finish(process, -how)
+
+
+# The demo plan, through a reset, an abort and a kill.
+plan = str(demo / "plan.json")
+finish(start("run", plan, "first"), 3)
+assert len(gun.fired) == 3 and gun.armed is None
+stop_after(5, start("resume", plan, "first"), signal.SIGINT)
+assert gun.armed is None
+stop_after(8, start("resume", plan, "first"), signal.SIGKILL)
+report = finish(start("resume", plan, "first"), 1)
+
+assert [(s["pin"], s["volts"], s["polarity"]) for _, s in gun.fired] == (
+    [("VBUS", 4000, "positive"), ("VBUS", 4000, "negative")] * 2
+    + [("VBUS", 8000, "positive"), ("VBUS", 8000, "negative")] * 2
+    + [("D+", 2000, "negative")] * 2
+    + [("D+", 2000, "positive")] * 2
+), gun.fired
+assert "Pin VBUS (maximum 8000 V): reset\n" in report, report
+assert "Pin D+ (maximum 2000 V): passed\n" in report, report
+assert report.count("2 of 2") == 6, report
+assert finish(start("report", "first"), 1) == report
+
+# A plan far larger than any real one, with the largest count, as far as a reset.
+pin = {"max_volts": 8000, "levels": [1000, 2000, 4000, 8000], "polarities": ["positive", "negative"]}
+pins = [{"name": f"P{n}", "count": 2**63 - 1, **pin} for n in range(5000)]
+pathlib.Path("large.json").write_text(json.dumps({"pins": pins}))
+assert len(finish(start("check", "large.json"), 0).splitlines()) == 5000
+assert finish(start("run", "large.json", "large"), 3).count("Pin P") == 5000
+assert len(gun.fired) == 14
+
+times = [at for at, _ in gun.fired]
+assert all(later - earlier >= 1 for earlier, later in zip(times, times[1:])), times
