@@ -20,3 +20,19 @@
 5. No pin gets more than its maximum voltage.
 6. Nothing more is fired after the device resets or I abort, until I resume.
 7. The report shows what happened. It never calls a pin passed unless all its discharges passed.
+
+## Other rules
+- A plan is refused if it repeats a pin, a level or a polarity, has an empty list or an unknown
+  field, or has a pin name that's blank or unprintable. Pin names are compared exactly.
+- `run` refuses a folder that already has a run, and `resume` refuses a plan that has changed.
+- Only one command at a time may change a folder. `report` works at any time.
+- A refusal, or a confirmation of some other setting, stops the run at once.
+- A request other than firing has 10 s to be answered, and is tried up to four times in a minute.
+- A fire command is never sent again. If it's lost and the gun didn't fire, that discharge starts
+  again from its level, and the run stops after three such misfires in a row.
+- An abort (SIGINT, SIGTERM or SIGHUP) takes up to 5 s to count the shot in flight and disarm the
+  gun. The program then ends by that signal.
+- `settle` asks the controller first, and is refused if that knows the answer. A shot that the
+  controller said it fired can't be settled as not fired.
+- Each process keeps to the request limit by itself. A 429 from the controller makes it wait.
+- The report goes to standard output, and a line for each shot to standard error.

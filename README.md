@@ -1,3 +1,84 @@
 # esd
 
-Runs a contact discharge test plan on a discharge gun, through its controller's HTTP API.
+Runs a contact discharge test plan on a discharge gun, through its controller's HTTP API. For each
+discharge it sets the level, arms the gun, waits a second, fires, and reads back whether the device
+passed, glitched or reset. It prints a report for each pin, and a run that stops can be resumed.
+
+## Try it
+
+    stet build -o tmp/esd
+    python3 demo/simulated_gun.py 8077 --glitch 2 --reset 3 &
+    export GUN_URL=http://127.0.0.1:8077
+    tmp/esd check demo/plan.json            # describes the plan, without firing
+    tmp/esd run demo/plan.json tmp/unit1    # stops when the device resets
+    tmp/esd resume demo/plan.json tmp/unit1
+    tmp/esd report tmp/unit1
+    kill $!
+
+Each run keeps its progress in a folder of its own. A glitch is counted and the run goes on. A reset
+is counted and stops it. Ctrl-C aborts it. The gun is disarmed at the end, or you're warned that it
+couldn't be. `--rate N` gives the controller's limit in requests a second, which is 10 by default.
+
+If the controller restarts and forgets a shot before its result is saved, the run stops and doesn't
+guess. Say what you saw with `esd settle FOLDER RESULT`, where RESULT is `passed`, `glitched`,
+`reset` or `not-fired`, and then resume. The report marks a result that was entered by hand.
+
+| Exit code | Meaning |
+|-|-|
+| 0 | Every discharge in the plan passed, or `check` or `settle` succeeded |
+| 1 | The plan is finished, with a glitch or a reset. From `report`, it may also be unfinished |
+| 2 | A problem with the command, the plan or the folder. Nothing was fired |
+| 3 | Stopped because the device reset |
+| 4 | Stopped because the controller refused or didn't answer, or the run couldn't be saved |
+| 5 | Stopped with a shot in doubt, which needs `settle` |
+
+## The plan
+
+    {"pins": [
+      {"name": "VBUS", "max_volts": 8000, "levels": [4000, 8000],
+       "polarities": ["positive", "negative"], "count": 10}
+    ]}
+
+Pins and levels are taken in the order given, and levels are in whole volts. Each polarity gets
+`count` discharges at each level. They alternate (+ - + -), unless the pin has
+`"sequence": "grouped"` (+ + - -). A plan with a level above its pin's `max_volts` is refused.
+
+## The controller's API
+
+A setting is `{"pin": "VBUS", "volts": 4000, "polarity": "positive"}`. Success is status 200, and a
+refusal is a 4xx, which may have `{"error": "why"}`.
+
+| Request | Answer |
+|-|-|
+| `PUT /level`, with a setting | The setting that the gun now has |
+| `POST /arm`, with a setting | `{"shot": ID}`, or a refusal if the gun isn't at that setting |
+| `POST /shots/ID/fire` | 200 once it has fired, or a refusal if that shot isn't armed |
+| `GET /shots/ID` | `{"state": …}`: `armed`, `canceled`, `passed`, `glitched` or `reset`. 404 if unknown |
+| `POST /disarm` | 200 |
+
+Only one shot is armed at a time, and it fires at most once. Setting a level, arming and disarming
+each cancel it for good. An ID is made of ASCII letters, digits, `-` and `_`, and is never used
+again, even after a restart.
+
+## What's proved, and what's tested
+
+All of this trusts the controller to keep to that API.
+
+**Proved**
+- The runner never asks for a level, or arms the gun, above a pin's maximum.
+- It fires only a shot that it armed after the controller confirmed that same pin, level and polarity.
+- Between arming and firing, it waits for a rate limiter that it has paused for a second, and saves
+  the shot's ID. It fires each arming at most once, and tries again only if the
+  controller says that the shot was canceled.
+- The counts never exceed the plan or break its order of polarities, and a run only finishes when
+  each polarity has exactly its count.
+- Once a command has read back a reset, it fires nothing more.
+- A pin's outcome is "passed" exactly when all its planned discharges are counted as passed.
+
+**Checked at run time:** a plan and a saved run are checked against their rules as they're read.
+
+**Only tested**
+- That the gun's real discharges are a second apart and match the counts, with the right results,
+  across lost, late and refused requests, aborts, kills, power cuts and clock changes.
+- The HTTP requests themselves and their rate, the order of pins and levels, disarming, settling by
+  hand, and the report's text.

@@ -28,7 +28,8 @@ type Command =
   | run(plan: cli.File, folder: cli.File, Limits)  // start a run, and keep its progress in FOLDER
   | resume(plan: cli.File, folder: cli.File, Limits)  // carry on from where that run stopped
   | report(folder: cli.File)  // print a run's report so far
-  | settle(folder: cli.File, result: Observed, Limits)  // say what became of a shot that's in doubt
+  // a shot in doubt: passed, glitched, reset, not-fired
+  | settle(folder: cli.File, result: Observed, Limits)
 
 table Observed | verdict: Verdict? {
   passed       | :passed
