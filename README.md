@@ -67,9 +67,9 @@ All of this trusts the controller to keep to that API.
 **Proved**
 - The runner never asks for a level, or arms the gun, above a pin's maximum.
 - It fires only a shot that it armed after the controller confirmed that same pin, level and polarity.
-- Between arming and firing, it waits for a rate limiter that it has paused for a second, and saves
-  the shot's ID. It fires each arming at most once, and tries again only if the
-  controller says that the shot was canceled.
+- Between arming and firing, it waits for a rate limiter that it has paused for a second, and sends
+  only one fire command for each arming.
+- It goes on from a shot only once it has counted it, or the controller says that it was canceled.
 - The counts never exceed the plan or break its order of polarities, and a run only finishes when
   each polarity has exactly its count.
 - Once a command has read back a reset, it fires nothing more.
@@ -80,5 +80,5 @@ All of this trusts the controller to keep to that API.
 **Only tested**
 - That the gun's real discharges are a second apart and match the counts, with the right results,
   across lost, late and refused requests, aborts, kills, power cuts and clock changes.
-- The HTTP requests themselves and their rate, the order of pins and levels, disarming, settling by
-  hand, and the report's text.
+- The HTTP requests themselves and their rate, what's saved, the order of pins and levels, disarming,
+  settling by hand, and the report's text.

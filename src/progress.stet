@@ -28,6 +28,11 @@ pub type Progress { pub readonly plan: Plan, tallies: Map<Setting, Tally> }
 pub Progress is Json
 
 fn fired(tallies: Map<Setting, Tally>, pin: Pin, volts: Volts, polarity: Polarity) -> Int {
+  claim result == match tallies.get(Setting { pin: pin.name, volts, polarity }) {
+    some(tally) => tally.passed + tally.glitched + tally.reset
+    none => 0
+  }
+
   (tallies.get(Setting { pin: pin.name, volts, polarity }) else Tally {}).fired()
 }
 

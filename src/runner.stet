@@ -72,8 +72,15 @@ fn attempt(edit run: Run, setting: Setting) -> Text? {
     any Run.set_pending(_, pending) returned _ { pending.shot == shot }
   }
 
-  // It's only tried again if the controller says that it was canceled.
-  claim if succeeds and result is not none { last Gun.read_back(_) returned :state(:canceled) }
+  // The shot is counted once, unless the controller says that it was canceled.
+  claim if succeeds and result is not none {
+    last Gun.fire(shot) returned _ and last Gun.read_back(shot) returned :state(:canceled)
+  }
+
+  claim if succeeds {
+    run.state.progress.tally(setting).fired()
+      == (old run).state.progress.tally(setting).fired() + if result is none { 1 } else { 0 }
+  }
 
   claim run.state.progress.plan == (old run).state.progress.plan
   claim if succeeds { run.state.pending is none }
@@ -150,6 +157,16 @@ fn find_out(pending: Pending) -> Fate {
 
 // Finds out what became of the pending shot, and saves that. Returns none if it never fired.
 fn settle_pending(edit run: Run) -> Verdict? {
+  // The pending shot is counted once, unless the controller says that it was canceled.
+  claim if succeeds and result is none and (old run).state.pending is some(asked) {
+    last Gun.read_back(asked.shot) returned :state(:canceled)
+  }
+
+  claim if succeeds and (old run).state.progress.next() is some(due) {
+    run.state.progress.tally(due).fired()
+      == (old run).state.progress.tally(due).fired() + if result is none { 0 } else { 1 }
+  }
+
   claim run.state.progress.plan == (old run).state.progress.plan
   claim if succeeds { run.state.pending is none }
 

@@ -58,13 +58,20 @@ fn Run.save(edit self, take state: State) {
   @state = state
 }
 
-pub fn Run.set_pending(edit self, pending: Pending) { @save(State { ..@state, pending }) }
+pub fn Run.set_pending(edit self, pending: Pending) {
+  // allow(slow-guard): saving the state visits the whole plan anyway.
+  @save(State { ..@state, pending })
+}
 
 // Counts the pending shot, or with no verdict, forgets it because it never fired.
 pub fn Run.settle(edit self, verdict: Verdict?, by_hand: Bool = false) {
   require @state.pending is not none
   claim @state.progress.plan == old @state.progress.plan
   claim if succeeds { @state.pending is none }
+  claim if succeeds and (old @state.progress).next() is some(due) {
+    @state.progress.tally(due).fired()
+      == (old @state.progress).tally(due).fired() + if verdict is none { 0 } else { 1 }
+  }
 
   var progress = copy @state.progress
   if verdict is some(seen) { progress.count(seen, by_hand) }
