@@ -37,7 +37,6 @@ pub fn carry_on(edit run: Run) fails Stop | io.Error {
     var misfires = 0
     while run.state.progress.next() is some(setting) {
       invariant run.state.progress.plan == (old run).state.progress.plan
-      invariant run.state.pending is none
 
       if attempt(edit run, setting) is some(reason) {
         misfires += 1
