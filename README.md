@@ -72,6 +72,8 @@ All of this trusts the controller to keep to that API.
 - It goes on from a shot only once it has counted it, or the controller says that it was canceled.
 - The counts never exceed the plan or break its order of polarities, and a run only finishes when
   each polarity has exactly its count.
+- Pins and levels come in the plan's order. It fires only at a setting that the plan lists, once
+  every earlier pin, and every earlier level of that pin, has all its discharges counted.
 - Once a command has read back a reset, it fires nothing more.
 - A pin's outcome is "passed" exactly when all its planned discharges are counted as passed.
 
@@ -80,5 +82,5 @@ All of this trusts the controller to keep to that API.
 **Only tested**
 - That the gun's real discharges are a second apart and match the counts, with the right results,
   across lost, late and refused requests, aborts, kills, power cuts and clock changes.
-- The HTTP requests themselves and their rate, what's saved, the order of pins and levels, disarming,
-  settling by hand, and the report's text.
+- The HTTP requests themselves and their rate, what's saved, disarming, settling by hand, and the
+  report's text.

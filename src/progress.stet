@@ -65,6 +65,7 @@ pub fn Progress.next(self) -> Setting? {
   }
 
   claim if result is some(setting) { is_safe(@plan, setting) }
+  claim if result is some(setting) { is_in_order(self, setting) }
   claim if result is some(setting) {
     every pin in @plan.pins {
       if pin.name == setting.pin {
@@ -88,6 +89,31 @@ pub fn Progress.next(self) -> Setting? {
 pub spec fn is_safe(plan: Plan, setting: Setting) -> Bool {
   (any pin in plan.pins { pin.name == setting.pin }) and every pin in plan.pins {
     if pin.name == setting.pin { 0 < setting.volts <= pin.max_volts }
+  }
+}
+
+// The plan lists the setting, which is short of its count. Every earlier pin has had all of its
+// discharges, and so has every earlier level of this pin.
+pub spec fn is_in_order(progress: Progress, setting: Setting) -> Bool {
+  pins = progress.plan.pins
+  any pin_at, pin in pins {
+    pin.name == setting.pin
+      and pin.polarities.has(setting.polarity)
+      and progress.tally(setting).fired() < pin.count
+      and (every earlier in pins[..pin_at] { has_had(progress, earlier, earlier.levels) })
+      and any level_at, volts in pin.levels {
+        volts == setting.volts and has_had(progress, pin, pin.levels[..level_at])
+      }
+  }
+}
+
+// At each of these levels, each of the pin's polarities has had exactly its count.
+pub spec fn has_had(progress: Progress, pin: Pin, levels: [Volts]) -> Bool {
+  every volts in levels {
+    every polarity in pin.polarities {
+      tally = progress.tally(Setting { pin: pin.name, volts, polarity })
+      tally.passed + tally.glitched + tally.reset == pin.count
+    }
   }
 }
 

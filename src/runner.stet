@@ -3,7 +3,7 @@ import io
 import rate_limit
 import system
 import ./gun { Gun, ShotId }
-import ./progress { Setting, Verdict, is_safe }
+import ./progress { Setting, Verdict, is_in_order, is_safe }
 import ./saved_run { Pending, Run }
 
 const min_gap = 1s
@@ -53,6 +53,10 @@ pub fn carry_on(edit run: Run) fails Stop | io.Error {
 // Tries the discharge that's due. If it certainly didn't fire and may be tried again, returns why.
 fn attempt(edit run: Run, setting: Setting) -> Text? {
   proved require run.state.progress.next() == setting and run.state.pending is none
+
+  // No pin or level is fired at before those that come earlier in the plan are finished.
+  claim before Gun.set_level(asked) { asked == setting }
+  claim before Gun.fire(_) { is_in_order((old run).state.progress, setting) }
 
   // The controller confirms the level, and then arms the shot at that level, before it's fired.
   claim before Gun.arm(_) { last Gun.set_level(setting) returned :now_at(setting) }
