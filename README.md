@@ -70,6 +70,9 @@ All of this trusts the controller to keep to that API.
 - Between arming and firing, it waits for a rate limiter that it has paused for a second, and sends
   only one fire command for each arming.
 - It goes on from a shot only once it has counted it, or the controller says that it was canceled.
+- A shot is counted with the result that the controller read back for it, on the setting that it
+  was fired at, and no other count changes. That holds when the run stops too: a shot that hasn't
+  been counted then stays pending, unless the controller said that it was canceled.
 - The counts never exceed the plan or break its order of polarities, and a run only finishes when
   each polarity has exactly its count.
 - Pins and levels come in the plan's order. It fires only at a setting that the plan lists, once

@@ -20,6 +20,10 @@ claim never uses Gun.set_level except [runner.carry_on]
 claim never uses Gun.arm except [runner.carry_on]
 claim never uses runner.attempt except [runner.carry_on]
 
+// They cover every change to the counts too.
+claim never uses progress.Progress.count except [Run.settle]
+claim never uses Run.settle except [runner.settle_pending, runner.settle_by_hand]
+
 // Runs a contact discharge test plan on the gun whose controller is at GUN_URL.
 data Options { command: Command }
 

@@ -131,21 +131,31 @@ fn next_polarity(tallies: Map<Setting, Tally>, pin: Pin, volts: Volts) -> Polari
   if fired(tallies, pin, volts, polarity) < pin.count { polarity } else { none }
 }
 
+// The verdict has been added to the setting that was due, and no other count has changed. With no
+// verdict, nothing has.
+pub spec fn is_counted(
+  before: Progress,
+  after: Progress,
+  verdict: Verdict?,
+  by_hand: Bool,
+) -> Bool {
+  every setting: Setting {
+    was = before.tally(setting)
+    now = after.tally(setting)
+    added = if verdict is not none and before.next() == setting { 1 } else { 0 }
+    now.passed == was.passed + (if verdict == :passed { added } else { 0 })
+      and now.glitched == was.glitched + (if verdict == :glitched { added } else { 0 })
+      and now.reset == was.reset + (if verdict == :reset { added } else { 0 })
+      and now.by_hand == was.by_hand + (if by_hand { added } else { 0 })
+  }
+}
+
 // Counts the discharge that was due.
 pub fn Progress.count(edit self, verdict: Verdict, by_hand: Bool = false) {
   require @next() is not none
   claim @plan == old @plan
 
-  // The verdict is added to the setting that was due, and nothing else changes.
-  claim every setting: Setting {
-    was = (old self).tally(setting)
-    now = @tally(setting)
-    added = if (old self).next() == setting { 1 } else { 0 }
-    now.passed == was.passed + (if verdict is :passed { added } else { 0 })
-      and now.glitched == was.glitched + (if verdict is :glitched { added } else { 0 })
-      and now.reset == was.reset + (if verdict is :reset { added } else { 0 })
-      and now.by_hand == was.by_hand + (if by_hand { added } else { 0 })
-  }
+  claim is_counted(old self, self, verdict, by_hand)
 
   due = @next() else panic("a discharge is due")
   edit tally = @tallies.get_or_insert(due, Tally {})

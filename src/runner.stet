@@ -3,7 +3,7 @@ import io
 import rate_limit
 import system
 import ./gun { Gun, ShotId }
-import ./progress { Setting, Verdict, is_in_order, is_safe }
+import ./progress { Progress, Setting, Verdict, is_counted, is_in_order, is_safe }
 import ./saved_run { Pending, Run }
 
 const min_gap = 1s
@@ -85,6 +85,19 @@ fn attempt(edit run: Run, setting: Setting) -> Text? {
       == (old run).state.progress.tally(setting).fired() + if result is none { 1 } else { 0 }
   }
 
+  // However this ends, even by a reset, a shot that was sent is either counted as the controller
+  // read it back, or stays pending. Nothing else changes a count.
+  claim after Gun.fire(shot) returned _ {
+    match run.state.pending {
+      some(pending) => pending.shot == shot
+      none => is_counted_as_read((old run).state.progress, run.state.progress, shot)
+    }
+  }
+
+  claim if Gun.fire never called or run.state.pending is not none {
+    identical(run.state.progress, (old run).state.progress)
+  }
+
   claim run.state.progress.plan == (old run).state.progress.plan
   claim if succeeds { run.state.pending is none }
 
@@ -158,6 +171,17 @@ fn find_out(pending: Pending) -> Fate {
   }
 }
 
+// The counts have changed by just what the controller last said of the shot.
+spec fn is_counted_as_read(before: Progress, after: Progress, shot: ShotId) -> Bool {
+  last Gun.read_back(shot) returned :state(said) and match said {
+    :passed => is_counted(before, after, :passed, by_hand: false)
+    :glitched => is_counted(before, after, :glitched, by_hand: false)
+    :reset => is_counted(before, after, :reset, by_hand: false)
+    :canceled => is_counted(before, after, none, by_hand: false)
+    :armed => false
+  }
+}
+
 // Finds out what became of the pending shot, and saves that. Returns none if it never fired.
 fn settle_pending(edit run: Run) -> Verdict? {
   // The pending shot is counted once, unless the controller says that it was canceled.
@@ -168,6 +192,13 @@ fn settle_pending(edit run: Run) -> Verdict? {
   claim if succeeds and (old run).state.progress.next() is some(due) {
     run.state.progress.tally(due).fired()
       == (old run).state.progress.tally(due).fired() + if result is none { 0 } else { 1 }
+  }
+
+  // However this ends, the shot is either counted as the controller read it back, or stays pending.
+  claim if run.state.pending is none and (old run).state.pending is some(asked) {
+    is_counted_as_read((old run).state.progress, run.state.progress, asked.shot)
+  } else {
+    identical(run.state, (old run).state)
   }
 
   claim run.state.progress.plan == (old run).state.progress.plan

@@ -3,7 +3,7 @@ import io
 import json { Json }
 import ./gun { ShotId }
 import ./plan { Plan }
-import ./progress { Progress, Verdict }
+import ./progress { Progress, Verdict, is_counted }
 
 // A shot for the discharge that's due, which may have fired but hasn't been counted.
 pub data Pending {
@@ -72,6 +72,12 @@ pub fn Run.settle(edit self, verdict: Verdict?, by_hand: Bool = false) {
     @state.progress.tally(due).fired()
       == (old @state.progress).tally(due).fired() + if verdict is none { 0 } else { 1 }
   }
+
+  claim if succeeds {
+    is_counted(old @state.progress, @state.progress, verdict, by_hand)
+  }
+
+  claim if fails { identical(@state, old @state) }
 
   var progress = copy @state.progress
   if verdict is some(seen) { progress.count(seen, by_hand) }
