@@ -33,6 +33,8 @@
 - An abort (SIGINT, SIGTERM or SIGHUP) takes up to 5 s to count the shot in flight and disarm the
   gun. The program then ends by that signal.
 - `settle` asks the controller first, and is refused if that knows the answer. A shot that the
-  controller said it fired can't be settled as not fired.
+  controller said it fired can't be settled as not fired. If the controller then calls it canceled,
+  it's in doubt.
+- A shot that's settled as not fired is tried again, and leaves no mark in the report.
 - Each process keeps to the request limit by itself. A 429 from the controller makes it wait.
 - The report goes to standard output, and a line for each shot to standard error.

@@ -73,6 +73,11 @@ All of this trusts the controller to keep to that API.
 - A shot is counted with the result that the controller read back for it, on the setting that it
   was fired at, and no other count changes. That holds when the run stops too: a shot that hasn't
   been counted then stays pending, unless the controller said that it was canceled.
+- `settle` counts the pending shot and no other, with the result that you gave, and marks it as
+  entered by hand. `not-fired` counts nothing, and nor does a `settle` that's refused.
+- `settle` takes your word just when the controller says that it doesn't know the shot, or has said
+  both that it fired and that it was canceled. It never takes `not-fired` for a shot that's saved as
+  having fired.
 - The counts never exceed the plan or break its order of polarities, and a run only finishes when
   each polarity has exactly its count.
 - Pins and levels come in the plan's order. It fires only at a setting that the plan lists, once
@@ -85,5 +90,4 @@ All of this trusts the controller to keep to that API.
 **Only tested**
 - That the gun's real discharges are a second apart and match the counts, with the right results,
   across lost, late and refused requests, aborts, kills, power cuts and clock changes.
-- The HTTP requests themselves and their rate, what's saved, disarming, settling by hand, and the
-  report's text.
+- The HTTP requests themselves and their rate, what's saved, disarming, and the report's text.

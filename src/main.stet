@@ -23,6 +23,7 @@ claim never uses runner.attempt except [runner.carry_on]
 // They cover every change to the counts too.
 claim never uses progress.Progress.count except [Run.settle]
 claim never uses Run.settle except [runner.settle_pending, runner.settle_by_hand]
+claim never uses runner.settle_by_hand except [settle_shot]
 
 // Runs a contact discharge test plan on the gun whose controller is at GUN_URL.
 data Options { command: Command }
@@ -97,6 +98,19 @@ fn resume_run(file: cli.File, folder: cli.File, limits: Limits) -> Exit {
 }
 
 fn settle_shot(folder: cli.File, observed: Observed, limits: Limits) -> Exit {
+  // It settles one shot at most, with the result that the engineer typed.
+  claim runner.settle_by_hand.calls.size <= 1
+  claim before runner.settle_by_hand(_, verdict) {
+    match observed {
+      :passed => verdict == :passed
+      :glitched => verdict == :glitched
+      :reset => verdict == :reset
+      :not_fired => verdict is none
+    }
+  }
+
+  claim (succeeds and result is :ok) == runner.settle_by_hand returned _
+
   controller = find_controller(limits)
   var run = saved_run.open(folder.path())
   with Gun = controller {

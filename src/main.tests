@@ -243,6 +243,39 @@ test "a shot that the controller forgot stops the run until the engineer settles
   })
 }
 
+test "a shot is settled once, with the result that was given" {
+  (word, counts) = each(
+    ("passed", "1         0      0"),
+    ("glitched", "0         1      0"),
+    ("reset", "0         0      1"),
+  )
+  on_bench(() => {
+    kill_while_firing()
+    Peers.restart()
+    expect run_command("settle out {word}").exit_code == 0
+    expect run_command("settle out {word}").exit_code == 2
+
+    printed = run_command("report out").stdout
+    expect printed.lines()[2] == "4000 V  positive  1 of 2       {counts}  (1 entered by hand)"
+    expect printed.count("0 of 2") == 5 and Peers.fired.size == 1
+  })
+}
+
+test "two engineers who settle a shot at once count it once" {
+  set_time_limit(300s)
+  on_bench(() => {
+    kill_while_firing()
+    Peers.restart()
+    words = ["passed", "glitched"]
+    tries = simulate(only: [], () => tasks.map_index(2, i => run_command("settle out {words[i]}")))
+    expect tries.map(settled => settled.exit_code).sorted() == [0, 2]
+
+    printed = run_command("report out").stdout
+    expect printed.count("1 of 2") == 1 and printed.count("0 of 2") == 5
+    expect printed.contains("V): glitched") == (tries[1].exit_code == 0)
+  })
+}
+
 test "a shot that's settled as not fired is tried again" {
   on_bench(() => {
     process = start_command("run plan.json out")

@@ -98,6 +98,11 @@ fn attempt(edit run: Run, setting: Setting) -> Text? {
     identical(run.state.progress, (old run).state.progress)
   }
 
+  // The controller's word that it fired is kept with the pending shot, for whoever settles it.
+  claim if run.state.pending is some(pending) and not (fails io.Error) {
+    pending.is_acknowledged == Gun.fire returned :fired
+  }
+
   claim run.state.progress.plan == (old run).state.progress.plan
   claim if succeeds { run.state.pending is none }
 
@@ -221,6 +226,24 @@ pub table NotTaken | message: Str {
 
 // Takes the engineer's word for a shot that the controller can't account for.
 pub fn settle_by_hand(edit run: Run, verdict: Verdict?) {
+  // Only the pending shot is counted, as given and with a mark, and it can't be settled again.
+  claim run.state.progress.plan == (old run).state.progress.plan
+  claim if succeeds {
+    (old run).state.pending is not none
+      and run.state.pending is none
+      and is_counted((old run).state.progress, run.state.progress, verdict, by_hand: true)
+  } else {
+    identical(run.state, (old run).state)
+  }
+
+  // The controller is never overruled, and the word is taken wherever that leaves room for it.
+  claim if (old run).state.pending is some(asked) {
+    (succeeds or fails io.Error) == leaves_room(asked, verdict)
+  }
+
+  // A shot is never written off while a late fire command could still set it off.
+  claim if succeeds and verdict is none { Gun.disarm returned :disarmed }
+
   if run.state.pending is none { fail NotTaken.nothing_pending }
 
   (pending, setting) = pending_shot(run)
@@ -228,6 +251,17 @@ pub fn settle_by_hand(edit run: Run, verdict: Verdict?) {
   if pending.is_acknowledged and verdict is none { fail NotTaken.did_fire }
   run.settle(verdict, by_hand: true)
   log_shot(run, setting, verdict)
+}
+
+// The controller has just said that it doesn't know the shot, or that it canceled one which it had
+// said it fired. If it ever said that the shot fired, so does the engineer.
+spec fn leaves_room(asked: Pending, verdict: Verdict?) -> Bool {
+  last Gun.read_back(asked.shot) returned said
+    and if asked.is_acknowledged {
+      said is :unknown | :state(:canceled) and verdict is not none
+    } else {
+      said is :unknown
+    }
 }
 
 fn pending_shot(run: Run) -> (Pending, Setting) {

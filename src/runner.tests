@@ -165,6 +165,18 @@ test "a shot that the controller can't account for is neither counted nor repeat
   expect tally(positive) == Tally {} and saved_run.load("run").pending?.shot == "s1"
 }
 
+test "the engineer decides if the controller says that it both fired and canceled a shot" {
+  canceled = state("s1", "canceled")
+  _ = against(armed("positive", "s1") + [fire("s1"), canceled, canceled, canceled], () => {
+    expect run_plan() == :in_doubt(positive)
+    var run = saved_run.open("run") catch e { panic("{e}") }
+    expect settle_by_hand(edit run, none) fails NotTaken.did_fire
+    expect settle_by_hand(edit run, :glitched) succeeds
+  })
+
+  expect tally(positive) == Tally { glitched: 1, by_hand: 1 }
+}
+
 test "a shot that's still armed after a disarm is neither counted nor repeated" {
   script = armed("positive", "s1") + [fire("s1", 0), disarmed(), state("s1", "armed")]
   _ = play(script, :controller("the controller says that the shot is still armed"))
