@@ -83,7 +83,11 @@ All of this trusts the controller to keep to that API.
 - Pins and levels come in the plan's order. It fires only at a setting that the plan lists, once
   every earlier pin, and every earlier level of that pin, has all its discharges counted.
 - Once a command has read back a reset, it fires nothing more.
-- A pin's outcome is "passed" exactly when all its planned discharges are counted as passed.
+- A pin's outcome is "passed" exactly when all its planned discharges are counted as passed. It's
+  "reset" if any is counted as a reset, and otherwise "glitched" if any is counted as a glitch.
+- `report`, and a `run` or `resume` that reaches the end of the plan, exit with 0 exactly when every
+  discharge in the plan is counted as passed. One that stops early never does, and nor does one that
+  has read back a glitch or a reset. A resume loses no earlier result.
 
 **Checked at run time:** a plan and a saved run are checked against their rules as they're read.
 

@@ -10,7 +10,7 @@ import tasks
 import ./gun { Gun }
 import ./plan { Plan }
 import ./progress { Verdict }
-import ./report
+import ./report { is_clean_pass }
 import ./runner { Stop }
 import ./saved_run { Run }
 
@@ -132,6 +132,11 @@ fn print_report(state: saved_run.State) {
 }
 
 fn show_report(folder: cli.File) -> Exit {
+  claim if succeeds {
+    last saved_run.load(_) returned state
+      and result == if is_clean_pass(state.progress) { Exit.ok } else { Exit.not_passed }
+  }
+
   state = saved_run.load(folder.path())
   print_report(state)
   if report.all_passed(state.progress) { :ok } else { :not_passed }
@@ -139,6 +144,18 @@ fn show_report(folder: cli.File) -> Exit {
 
 // However the run ends, the gun is disarmed and the report is printed.
 fn drive(edit run: Run) -> Exit {
+  // A run that reaches its end passes just when every discharge did. One that stops has no verdict.
+  claim if runner.carry_on returned _ {
+    result == if is_clean_pass(run.state.progress) { Exit.ok } else { Exit.not_passed }
+  } else {
+    result is :device_reset | :stopped | :in_doubt
+  }
+
+  // A device that the controller saw glitch or reset is never passed.
+  claim if result is :ok {
+    Gun.read_back never returned :state(:glitched) and Gun.read_back never returned :state(:reset)
+  }
+
   exit = fire_the_rest(edit run)
   as_cleanup(() => runner.disarm()) catch _ {
     say("the gun may still be armed, since the controller didn't disarm it")
@@ -178,6 +195,13 @@ fn explain(stop: Stop) -> (Exit, Text) {
 }
 
 fn perform(command: Command) -> Exit {
+  claim (result is :ok) == match command {
+    :check(_) => check_plan returned :ok
+    :run(_, _, _) | :resume(_, _, _) => drive returned :ok
+    :report(_) => show_report returned :ok
+    :settle(_, _, _) => settle_shot returned :ok
+  }
+
   match command {
     :check(file) => check_plan(file)
     :run(file, folder, limits) => start_run(file, folder, limits)
@@ -199,6 +223,11 @@ fn perform(command: Command) -> Exit {
 }
 
 fn main() -> u8 {
+  // Apart from --help, the exit code is 0 just when the command's own answer is ok.
+  claim every cli.read<Options>(_, _, _, _, _) returned options {
+    (result == 0) == perform(options.command) returned :ok
+  }
+
   options = cli.read<Options>("esd") catch e { return cli.report(e) }
   (exit, abort) = sockets.until_signal([:int, :term, :hup], 10s, () => perform(options.command))
   if abort is some(signal) { Signals.exit_with_signal(signal) }

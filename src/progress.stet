@@ -150,6 +150,29 @@ pub spec fn is_counted(
   }
 }
 
+// No result that had been counted has been lost or changed.
+pub spec fn keeps_results(before: Progress, after: Progress) -> Bool {
+  every setting: Setting {
+    was = before.tally(setting)
+    now = after.tally(setting)
+    now.passed >= was.passed
+      and now.glitched >= was.glitched
+      and now.reset >= was.reset
+      and now.by_hand >= was.by_hand
+  }
+}
+
+// A glitch has been counted at one of the plan's settings, where the report will show it.
+pub spec fn shows_glitch(progress: Progress) -> Bool {
+  any pin in progress.plan.pins {
+    any volts in pin.levels {
+      any polarity in pin.polarities {
+        progress.tally(Setting { pin: pin.name, volts, polarity }).glitched > 0
+      }
+    }
+  }
+}
+
 // Counts the discharge that was due.
 pub fn Progress.count(edit self, verdict: Verdict, by_hand: Bool = false) {
   require @next() is not none

@@ -1,7 +1,7 @@
 // The report for each pin.
 import unicode
 import ./plan { Pin }
-import ./progress { Progress, Setting, Tally }
+import ./progress { Progress, Setting, Tally, has_had }
 
 pub type Outcome = passed | glitched | reset | unfinished
 
@@ -15,12 +15,28 @@ pub fn outcome(progress: Progress, pin: Pin) -> Outcome {
     }
   }
 
+  // Any reset shows, and so does any glitch unless there was a reset too.
+  claim (result is :reset) == any volts in pin.levels {
+    any polarity in pin.polarities {
+      progress.tally(Setting { pin: pin.name, volts, polarity }).reset > 0
+    }
+  }
+
+  claim (result is :reset | :glitched) == any volts in pin.levels {
+    any polarity in pin.polarities {
+      tally = progress.tally(Setting { pin: pin.name, volts, polarity })
+      tally.reset > 0 or tally.glitched > 0
+    }
+  }
+
   if any_tally(progress, pin, tally => tally.reset > 0) { return :reset }
   if any_tally(progress, pin, tally => tally.glitched > 0) { return :glitched }
   if is_finished(progress, pin) { :passed } else { :unfinished }
 }
 
 fn is_finished(progress: Progress, pin: Pin) -> Bool {
+  claim result == has_had(progress, pin, pin.levels)
+
   not any_tally(progress, pin, tally => tally.fired() != pin.count)
 }
 
@@ -30,7 +46,21 @@ fn any_tally(progress: Progress, pin: Pin, test: fn(Tally) -> Bool) -> Bool {
   })
 }
 
+// Every discharge in the plan has been counted, and none glitched or reset the device.
+pub spec fn is_clean_pass(progress: Progress) -> Bool {
+  every pin in progress.plan.pins {
+    every volts in pin.levels {
+      every polarity in pin.polarities {
+        tally = progress.tally(Setting { pin: pin.name, volts, polarity })
+        tally.passed == pin.count and tally.glitched == 0 and tally.reset == 0
+      }
+    }
+  }
+}
+
 pub fn all_passed(progress: Progress) -> Bool {
+  claim result == is_clean_pass(progress)
+
   progress.plan.pins.all(pin => outcome(progress, pin) is :passed)
 }
 

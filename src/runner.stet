@@ -3,7 +3,9 @@ import io
 import rate_limit
 import system
 import ./gun { Gun, ShotId }
-import ./progress { Progress, Setting, Verdict, is_counted, is_in_order, is_safe }
+import ./progress {
+  Progress, Setting, Verdict, is_counted, is_in_order, is_safe, keeps_results, shows_glitch,
+}
 import ./saved_run { Pending, Run }
 
 const min_gap = 1s
@@ -31,12 +33,18 @@ pub fn carry_on(edit run: Run) fails Stop | io.Error {
   claim run.state.progress.plan == (old run).state.progress.plan
   claim if succeeds { run.state.progress.next() is none }
 
+  // It loses no result from before a resume, and no glitch or reset that it reads back itself.
+  claim keeps_results((old run).state.progress, run.state.progress)
+  claim if succeeds { hides_no_fault(run.state.progress) }
+
   if run.state.pending is not none { _ = settle_pending(edit run) }
 
   with Pace = rate_limit.Limiter.new(rate_limit.WindowLimit { n: 1, per: min_gap }) {
     var misfires = 0
     while run.state.progress.next() is some(setting) {
       invariant run.state.progress.plan == (old run).state.progress.plan
+      invariant keeps_results((old run).state.progress, run.state.progress)
+      invariant hides_no_fault(run.state.progress)
 
       if attempt(edit run, setting) is some(reason) {
         misfires += 1
@@ -48,6 +56,12 @@ pub fn carry_on(edit run: Run) fails Stop | io.Error {
       }
     }
   }
+}
+
+// No reset has been read back, and if a glitch has, the counts show one.
+spec fn hides_no_fault(progress: Progress) -> Bool {
+  Gun.read_back never returned :state(:reset)
+    and (Gun.read_back never returned :state(:glitched) or shows_glitch(progress))
 }
 
 // Tries the discharge that's due. If it certainly didn't fire and may be tried again, returns why.
@@ -104,7 +118,9 @@ fn attempt(edit run: Run, setting: Setting) -> Text? {
   }
 
   claim run.state.progress.plan == (old run).state.progress.plan
+  claim keeps_results((old run).state.progress, run.state.progress)
   claim if succeeds { run.state.pending is none }
+  claim if succeeds { hides_no_fault(run.state.progress) }
 
   confirm_level(setting)
   shot = arm(setting)
@@ -207,7 +223,9 @@ fn settle_pending(edit run: Run) -> Verdict? {
   }
 
   claim run.state.progress.plan == (old run).state.progress.plan
+  claim keeps_results((old run).state.progress, run.state.progress)
   claim if succeeds { run.state.pending is none }
+  claim if succeeds { hides_no_fault(run.state.progress) }
 
   (pending, setting) = pending_shot(run)
   :known(verdict) = find_out(pending) else fail Stop.in_doubt(setting)
