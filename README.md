@@ -65,7 +65,8 @@ again, even after a restart.
 All of this trusts the controller to keep to that API.
 
 **Proved**
-- The runner never asks for a level, or arms the gun, above a pin's maximum.
+- The runner never asks for a level, or arms the gun, above a pin's maximum. It keeps to the plan
+  that was given on the command line, even on a resume, and a new run starts with no results.
 - It fires only a shot that it armed after the controller confirmed that same pin, level and polarity.
 - Between arming and firing, it waits for a rate limiter that it has paused for a second, and sends
   only one fire command for each arming.
@@ -88,10 +89,12 @@ All of this trusts the controller to keep to that API.
 - `report`, and a `run` or `resume` that reaches the end of the plan, exit with 0 exactly when every
   discharge in the plan is counted as passed. One that stops early never does, and nor does one that
   has read back a glitch or a reset. A resume loses no earlier result.
+- A shot's id is saved before it's fired, and its result before the run goes on.
+- A run that has armed the gun asks to disarm it afterward, however it stops, short of a crash.
 
 **Checked at run time:** a plan and a saved run are checked against their rules as they're read.
 
 **Only tested**
 - That the gun's real discharges are a second apart and match the counts, with the right results,
   across lost, late and refused requests, aborts, kills, power cuts and clock changes.
-- The HTTP requests themselves and their rate, what's saved, disarming, and the report's text.
+- The HTTP requests themselves and their rate, reading a saved run back, and the report's text.

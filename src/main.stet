@@ -24,6 +24,20 @@ claim never uses runner.attempt except [runner.carry_on]
 claim never uses progress.Progress.count except [Run.settle]
 claim never uses Run.settle except [runner.settle_pending, runner.settle_by_hand]
 claim never uses runner.settle_by_hand except [settle_shot]
+claim never uses Run.set_pending except [runner.attempt]
+
+claim never uses files except [
+  files.read,
+  saved_run.create,
+  saved_run.open,
+  Run.set_pending,
+  Run.settle,
+]
+
+// The maximums and counts that the runner keeps to are those in the plan's file, even on a resume.
+claim before runner.carry_on(run) {
+  last plan.parse(_) returned given and run.state.progress.plan == given
+}
 
 // Runs a contact discharge test plan on the gun whose controller is at GUN_URL.
 data Options { command: Command }
@@ -155,6 +169,9 @@ fn drive(edit run: Run) -> Exit {
   claim if result is :ok {
     Gun.read_back never returned :state(:glitched) and Gun.read_back never returned :state(:reset)
   }
+
+  claim after Gun.arm(_) returned _ { Gun.disarm called }
+  claim last print_report(printed) returned _ and identical(printed, run.state)
 
   exit = fire_the_rest(edit run)
   as_cleanup(() => runner.disarm()) catch _ {

@@ -3,7 +3,7 @@ import io
 import json { Json }
 import ./gun { ShotId }
 import ./plan { Plan }
-import ./progress { Progress, Verdict, is_counted }
+import ./progress { Progress, Setting, Tally, Verdict, is_counted }
 
 // A shot for the discharge that's due, which may have fired but hasn't been counted.
 pub data Pending {
@@ -31,6 +31,13 @@ fn lock_folder(folder: Path) -> io.Lock {
 }
 
 pub fn create(folder: Path, plan: Plan) -> Run {
+  // A new run has this plan and no results.
+  claim if succeeds {
+    result.state.progress.plan == plan
+      and result.state.pending is none
+      and every setting: Setting { result.state.progress.tally(setting) == Tally {} }
+  }
+
   io.make_folders(folder)
   lock = lock_folder(folder)
   state = State { progress: Progress.new(plan), pending: none }
@@ -53,12 +60,23 @@ pub fn load(folder: Path) -> State {
   }
 }
 
+// The last file to be saved was the run's, with this state in it.
+spec fn Run.is_saved(self) -> Bool {
+  last io.save(path, contents, durable) returned _
+    and path == state_file(@folder)
+    and json.spells(contents, @state)
+    and durable
+}
+
 fn Run.save(edit self, take state: State) {
   io.save(state_file(@folder), json.encode(state))
   @state = state
 }
 
 pub fn Run.set_pending(edit self, pending: Pending) {
+  claim identical(@state.progress, old @state.progress)
+  claim if succeeds { @state.pending == pending and @is_saved() }
+
   // allow(slow-guard): saving the state visits the whole plan anyway.
   @save(State { ..@state, pending })
 }
@@ -67,7 +85,7 @@ pub fn Run.set_pending(edit self, pending: Pending) {
 pub fn Run.settle(edit self, verdict: Verdict?, by_hand: Bool = false) {
   require @state.pending is not none
   claim @state.progress.plan == old @state.progress.plan
-  claim if succeeds { @state.pending is none }
+  claim if succeeds { @state.pending is none and @is_saved() }
   claim if succeeds and (old @state.progress).next() is some(due) {
     @state.progress.tally(due).fired()
       == (old @state.progress).tally(due).fired() + if verdict is none { 0 } else { 1 }
