@@ -89,6 +89,8 @@ All of this trusts the controller to keep to that API.
 - `report`, and a `run` or `resume` that reaches the end of the plan, exit with 0 exactly when every
   discharge in the plan is counted as passed. One that stops early never does, and nor does one that
   has read back a glitch or a reset. A resume loses no earlier result.
+- A confirmation, a shot's id and a result are what the controller's 200 response holds. Only a 404
+  makes a shot unknown, and a fire command is one HTTP request at most.
 - A shot's id is saved before it's fired, and its result before the run goes on.
 - A run that has armed the gun asks to disarm it afterward, however it stops, short of a crash.
 
@@ -97,4 +99,4 @@ All of this trusts the controller to keep to that API.
 **Only tested**
 - That the gun's real discharges are a second apart and match the counts, with the right results,
   across lost, late and refused requests, aborts, kills, power cuts and clock changes.
-- The HTTP requests themselves and their rate, reading a saved run back, and the report's text.
+- The HTTP requests' paths, bodies and rate, reading a saved run back, and the report's text.

@@ -46,18 +46,35 @@ data Refusal is Json { error: Text }
 
 pub Controller is Gun {
   fn set_level(self, setting: Setting) -> Gun.set_level {
+    // A confirmation is the controller's own, and never an echo of the request.
+    claim if result is :now_at(actual) {
+      last web.Client.send returned :response(response)
+        and response.status == 200
+        and json.decode<Setting>(response.body) == actual
+    }
+
     call = web.Request { method: "PUT", body: :json(json.encode(setting)) }
     :now_at(parse<Setting>(@api.send("/level", call)) catch e { return :failed(e.reason) })
   }
 
   // A repeat does no harm, since it cancels the shot whose id was lost.
   fn arm(self, setting: Setting) -> Gun.arm {
+    claim if result is :armed(shot) {
+      last web.Client.send returned :response(response)
+        and response.status == 200
+        and json.decode<Armed>(response.body).shot == shot
+    }
+
     call = web.Request { method: "POST", body: :json(json.encode(setting)), effect: :repeatable }
     armed = parse<Armed>(@api.send("/arm", call)) catch e { return :failed(e.reason) }
     :armed(armed.shot)
   }
 
   fn fire(self, shot: ShotId) -> Gun.fire {
+    // The client's retries never apply to it, and only a 200 shows that the gun fired.
+    claim web.Http.send.calls.size <= 1
+    claim last web.Client.send returned reply and (result is :fired) == (reply.status() == 200)
+
     answer = @api.send("/shots/{shot}/fire", web.Request { method: "POST", effect: :once })
     match answer.status() {
       some(200) => :fired
@@ -67,11 +84,22 @@ pub Controller is Gun {
   }
 
   fn disarm(self) -> Gun.disarm {
+    claim last web.Client.send returned reply and (result is :disarmed) == (reply.status() == 200)
+
     answer = @api.send("/disarm", web.Request { method: "POST", effect: :repeatable })
     if answer.status() == 200 { :disarmed } else { :failed(describe(answer)) }
   }
 
   fn read_back(self, shot: ShotId) -> Gun.read_back {
+    claim if result is :state(state) {
+      last web.Client.send returned :response(response)
+        and response.status == 200
+        and json.decode<Shot>(response.body).state == state
+    }
+
+    // An outage doesn't pass for a forgotten shot, which the engineer could then overrule.
+    claim last web.Client.send returned reply and (result is :unknown) == (reply.status() == 404)
+
     answer = @api.send("/shots/{shot}", web.Request {})
     if answer.status() == 404 { return :unknown }
     found = parse<Shot>(answer) catch e { return :failed(e.reason) }
