@@ -99,4 +99,6 @@ All of this trusts the controller to keep to that API.
 **Only tested**
 - That the gun's real discharges are a second apart and match the counts, with the right results,
   across lost, late and refused requests, aborts, kills, power cuts and clock changes.
-- The HTTP requests' paths, bodies and rate, reading a saved run back, and the report's text.
+- The HTTP requests' paths, bodies and rate, and reading a saved run back.
+- The report's text, which is compared with what a fake gun saw, through generated glitches, resets,
+  signals and controller restarts.

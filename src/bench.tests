@@ -19,6 +19,7 @@ pub shared type Bench {
   pub armed: Text? = none,
   pub shots: Map<Text, Text> = Map(),
   pub armings: Int = 0,
+  pub did_last_shot_fire: Bool = false,  // An engineer sees this, even if the controller forgets.
 }
 
 fn refusal(reason: Str) -> FakeResponse {
@@ -47,6 +48,7 @@ fn Bench.fire(edit self, shot: Str) {
   if @last_fired_at is some(earlier) { expect now - earlier >= 1s }
 
   @fired.push(@level)
+  @did_last_shot_fire = true
   @last_fired_at = now
   @armed = none
   @shots[shot] = @verdicts.get(@fired.size) else "passed"
@@ -64,6 +66,7 @@ pub Bench is Peers {
         @disarm()
         if setting_in(request) != @level { return refusal("not at that level") }
         @armings += 1
+        @did_last_shot_fire = false
         shot = "s{@armings}"
         @shots[shot] = "armed"
         @armed = shot
