@@ -22,6 +22,30 @@ test "a level is sent again until the controller answers" {
   expect heard.all(request => request.message.ends_with(vbus_json))
 }
 
+test "a request is tried four times, and no more" {
+  script = List.filled(4, Exchange { request: "GET /shots/s1", status: each(0, 429, 500, 503) })
+  _ = against(script, () => { expect Gun.read_back("s1") is :failed(_) })
+}
+
+test "a request has ten seconds to be answered" {
+  slow = Exchange { request: "PUT /level", body: vbus_json, delay_ms: 9900 }
+  script: List<Exchange> = each([slow], [Exchange { ..slow, delay_ms: 10_100 }, slow])
+  _ = against(script, () => { expect Gun.set_level(vbus) == :now_at(vbus) })
+}
+
+test "a 429 holds back the next request, even after a fire command" {
+  script = [
+    Exchange { request: "POST /shots/s1/fire", status: 429 },
+    Exchange { request: "POST /disarm" },
+  ]
+  heard = against(script, () => {
+    expect Gun.fire("s1") is :unclear(_)
+    expect Gun.disarm() is :disarmed
+  })
+
+  expect heard[1].at_ms - heard[0].at_ms >= 1000
+}
+
 test "a refusal gives the controller's reason" {
   script = [Exchange { request: "POST /arm", status: 409, body: `{"error":"interlock open"}` }]
   _ = against(script, () => {

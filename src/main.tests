@@ -117,6 +117,22 @@ test "a run needs the controller's address" {
   })
 }
 
+test "a command that can't be understood or can't reach a gun never exits with 0" {
+  scenarios.run(
+    main,
+    autostart: false,
+    settings: ["GUN_URL=gun"],
+    files: [("plan.json", demo_plan)],
+    () => {
+      for command in ["run plan.json out", "run plan.json", "settle out pased", "report out", ""] {
+        expect run_command(command).exit_code == 2
+      }
+
+      expect read_file("out/run.json") is none
+    },
+  )
+}
+
 test "after a reset, a resume goes on with the next discharge" {
   on_bench(() => {
     Peers.verdicts[3] = "reset"
@@ -361,6 +377,26 @@ test "whatever fails in a run and its resume, each discharge is fired and counte
   on_short_plan(() => {
     simulate(() => for _ in 0..2 { _ = start_or_resume() })
     expect_exact_finish()
+  })
+}
+
+test "whatever fails while a shot is settled, it's counted once and marked" {
+  set_time_limit(300s)
+  on_short_plan(() => {
+    kill_while_firing()
+    Peers.restart()
+    settled = simulate(() => run_command("settle out reset"))
+
+    // A settle that didn't succeed may or may not have been saved. If not, the run asks again.
+    var resumed = run_command("resume plan.json out")
+    if settled.exit_code != 0 and resumed.exit_code == 5 {
+      expect Peers.fired.size == 1 and run_command("settle out reset").exit_code == 0
+      resumed = run_command("resume plan.json out")
+    }
+
+    expect resumed.exit_code == 1 and Peers.fired == short_planned
+    expect resumed.stdout.lines()[2]
+      == "500 V  negative  2 of 2       1         0      1  (1 entered by hand)"
   })
 }
 

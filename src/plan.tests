@@ -35,3 +35,7 @@ test "a missing maximum, a misspelled field and an unprintable name are refused"
   expect problem(usual.replace("VBUS", " ")).contains("can't be blank")
   expect problem(usual.replace("VBUS", `A\nB`)).contains("can't have control characters")
 }
+
+test "a second maximum can't replace a pin's first" {
+  expect problem(usual.replace(":3", `:3,"max_volts":9000`)).contains("max_volts")
+}
