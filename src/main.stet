@@ -241,6 +241,7 @@ fn perform(command: Command) -> Exit {
 
 fn main() -> u8 {
   // Apart from --help, the exit code is 0 just when the command's own answer is ok.
+  claim cli.read<Options> called
   claim every cli.read<Options>(_, _, _, _, _) returned options {
     (result == 0) == perform(options.command) returned :ok
   }
