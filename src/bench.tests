@@ -13,6 +13,7 @@ pub shared type Bench {
   pub verdicts: Map<Int, Text> = Map(),  // by the discharge's number, from 1. The others pass.
   pub fire_reply_ms: Int = 0,
   pub gives_results: Bool = true,
+  pub retry_after: Int? = none,  // The next request gets a 429 that asks for this many seconds.
   pub fired: List<Text> = [],
   pub last_fired_at: MonotonicTime? = none,
   pub level: Text = "",
@@ -56,6 +57,10 @@ fn Bench.fire(edit self, shot: Str) {
 
 pub Bench is Peers {
   fn respond(edit self, request: PeerRequest) -> FakeResponse {
+    if @retry_after.take() is some(seconds) {
+      return FakeResponse { status: 429, headers: [("retry-after", "{seconds}")] }
+    }
+
     match request.route {
       ["PUT", "level"] => {
         @disarm()

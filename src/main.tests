@@ -100,6 +100,19 @@ test "--rate limits the requests" {
   })
 }
 
+test "a busy controller is waited for, unless it asks for over a minute" {
+  on_bench(() => {
+    since = checkpoint()
+    Peers.retry_after = 50
+    expect run_command("run plan.json out").exit_code == 0
+    calls = since.outgoing_calls("")
+    expect calls[1].at - calls[0].at >= 50_000
+
+    Peers.retry_after = 70
+    expect run_command("run plan.json other").exit_code == 4 and Peers.fired == planned
+  })
+}
+
 test "a controller that's down stops the run, with a warning" {
   on_bench(() => {
     set_peer("gun", :down)

@@ -37,6 +37,14 @@ test "each pin has a row for each level and polarity" {
     """
 }
 
+test "a row says how many of its results were entered by hand" {
+  var progress = after([])
+  for by_hand in [true, false, true] { progress.count(:passed, by_hand) }
+  rows = for_every_pin(progress).lines()
+  expect rows[2] == "500 V  negative  2 of 2       2         0      0  (2 entered by hand)"
+  expect rows[3] == "500 V  positive  1 of 2       1         0      0"
+}
+
 test "the device passes only if every pin does" {
   seven = List.filled(7, Verdict.passed)
   expect all_passed(after(seven + [:passed]))
