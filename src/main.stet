@@ -20,7 +20,11 @@ claim never uses Gun.set_level except [runner.carry_on]
 claim never uses Gun.arm except [runner.carry_on]
 claim never uses runner.attempt except [runner.carry_on]
 
-// They cover every change to the counts too.
+// A command carries on only once, so only a new command goes on after a reset.
+claim never uses runner.carry_on except [drive]
+claim before runner.carry_on(_) { runner.carry_on never called }
+
+// The runner's claims cover every change to the counts too.
 claim never uses progress.Progress.count except [Run.settle]
 claim never uses Run.settle except [runner.settle_pending, runner.settle_by_hand]
 claim never uses runner.settle_by_hand except [settle_shot]

@@ -49,6 +49,12 @@ pub fn create(folder: Path, plan: Plan) -> Run {
 }
 
 pub fn open(folder: Path) -> Run {
+  // The state is read under the lock, so no other command has changed it since.
+  claim before load(_) { lock_folder(folder) returned _ }
+  claim if succeeds {
+    last load(folder) returned state and identical(result.state, state)
+  }
+
   lock = lock_folder(folder)
   Run { folder, lock, state: load(folder) }
 }
@@ -76,6 +82,7 @@ fn Run.save(edit self, take state: State) {
 pub fn Run.set_pending(edit self, pending: Pending) {
   claim identical(@state.progress, old @state.progress)
   claim if succeeds { @state.pending == pending and @is_saved() }
+  claim if fails { identical(@state, old @state) }
 
   // allow(slow-guard): saving the state visits the whole plan anyway.
   @save(State { ..@state, pending })
