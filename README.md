@@ -62,43 +62,49 @@ again, even after a restart.
 
 ## What's proved, and what's tested
 
-All of this trusts the controller to keep to that API.
+All of this trusts the controller to keep to that API. The proofs are about one command at a time,
+and assume that it isn't aborted.
 
-**Proved**
+**Proved, of firing**
 - The runner never asks for a level, or arms the gun, above a pin's maximum. It keeps to the plan
-  that was given on the command line, even on a resume, and a new run starts with no results.
+  that the command has just read, even on a resume.
 - It fires only a shot that it armed after the controller confirmed that same pin, level and polarity.
-- Between arming and firing, it waits for a rate limiter that it has paused for a second, and sends
-  only one fire command for each arming.
-- It goes on from a shot only once it has counted it, or the controller says that it was canceled.
-- A shot is counted with the result that the controller read back for it, on the setting that it
-  was fired at, and no other count changes. That holds when the run stops too: a shot that hasn't
-  been counted then stays pending, unless the controller said that it was canceled.
-- `settle` counts the pending shot and no other, with the result that you gave, and marks it as
-  entered by hand. `not-fired` counts nothing, and nor does a `settle` that's refused.
-- `settle` takes your word just when the controller says that it doesn't know the shot, or has said
-  both that it fired and that it was canceled. It never takes `not-fired` for a shot that's saved as
-  having fired.
-- The counts never exceed the plan or break its order of polarities, and a run only finishes when
-  each polarity has exactly its count.
+- Between arming and firing, it waits for a rate limiter that it has paused for a second, and saves
+  the shot's id. It sends at most one fire request for each arming.
 - Pins and levels come in the plan's order. It fires only at a setting that the plan lists, once
   every earlier pin, and every earlier level of that pin, has all its discharges counted.
 - Once a command has read back a reset, it fires nothing more.
+- A run that has armed the gun asks to disarm it afterward, whether it finishes or stops.
+
+**Proved, of counting**
+- A new run starts with no results, and a resume loses none of those that it loaded.
+- The runner goes on from a shot only once it has counted it and saved that, or the controller says
+  that it was canceled. If the run stops before then, the shot stays pending.
+- A shot is counted with the result that the controller read back for it, on the setting that it
+  was fired at, and no other count changes.
+- A confirmation, a shot's id and a result are what the controller's 200 response holds. Only a 404
+  is taken to mean that it doesn't know a shot.
+- The counts never exceed the plan or break its order of polarities, and a run only finishes when
+  each polarity has exactly its count.
+- `settle` counts the pending shot and no other, with the result that you gave, as entered by hand.
+  `not-fired` counts nothing, and nor does a `settle` that's refused.
+- `settle` takes your word just when the controller says that it doesn't know the shot, or calls it
+  canceled when it's saved as having fired. It never takes `not-fired` for a shot that's saved so.
+
+**Proved, of the verdict**
 - A pin's outcome is "passed" exactly when all its planned discharges are counted as passed. It's
   "reset" if any is counted as a reset, and otherwise "glitched" if any is counted as a glitch.
 - `report`, and a `run` or `resume` that reaches the end of the plan, exit with 0 exactly when every
-  discharge in the plan is counted as passed. One that stops early never does, and nor does one that
-  has read back a glitch or a reset. A resume loses no earlier result.
-- A confirmation, a shot's id and a result are what the controller's 200 response holds. Only a 404
-  makes a shot unknown, and a fire command is one HTTP request at most.
-- A shot's id is saved before it's fired, and its result before the run goes on.
-- A run that has armed the gun asks to disarm it afterward, however it stops, short of a crash.
+  discharge in the plan is counted as passed. A run that stops early never exits with 0, and nor
+  does one that has read back a glitch or a reset.
 
 **Checked at run time:** a plan and a saved run are checked against their rules as they're read.
 
 **Only tested**
 - That the gun's real discharges are a second apart and match the counts, with the right results,
-  across lost, late and refused requests, aborts, kills, power cuts and clock changes.
-- The HTTP requests' paths, bodies and rate, and reading a saved run back.
-- The report's text, which is compared with what a fake gun saw, through generated glitches, resets,
-  signals and controller restarts.
+  across lost, late and refused requests, kills, power cuts and clock changes.
+- All that happens after an abort, and when two commands run at once.
+- The HTTP requests' paths, bodies, retries and rate, and that a saved run reads back as it was.
+- The report's text, including its marks. It's compared with what a fake gun saw, through generated
+  glitches, resets, signals and controller restarts.
+- Which of the exit codes 2 to 5 a stop gives.
