@@ -1,8 +1,8 @@
 // These tests run the real main on a simulated machine, against the fake in bench.tests.
 import tasks
 import server/scenarios {
-  CommandResult, Peers, start_command, wait, wait_for, move_clock, read_file, checkpoint,
-  peer_address, run_command, set_peer, write_file,
+  Behavior, CommandResult, Peers, set_peer_behavior, start_command, wait, wait_for, move_clock,
+  read_file, checkpoint, peer_address, run_command, set_peer, write_file,
 }
 import ./bench { Bench, planned }
 
@@ -245,6 +245,20 @@ test "an abort doesn't wait long for a controller that hangs" {
     expect process.wait_for_exit(6s) == 143
     expect process.stderr().contains("the gun may still be armed")
     expect process.stdout().contains("may have fired")
+  })
+}
+
+test "an abort warns if its disarm may have overtaken a request to arm" {
+  on_bench(() => {
+    set_peer_behavior("gun", Behavior { path: "/arm", response: :slow(300ms) })
+    process = start_command("run plan.json out")
+    wait(100ms)
+    process.signal(:int)
+    expect process.wait_for_exit(1s) == 130
+
+    wait(1s)
+    expect Peers.armed is not none
+    expect process.stderr().contains("the gun may still be armed")
   })
 }
 
