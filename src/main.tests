@@ -1,8 +1,8 @@
 // These tests run the real main on a simulated machine, against the fake in bench.tests.
 import tasks
 import server/scenarios {
-  Behavior, CommandResult, Peers, set_peer_behavior, start_command, wait, wait_for, move_clock,
-  read_file, checkpoint, peer_address, run_command, set_peer, write_file,
+  Behavior, CommandResult, PeerResponse, Peers, set_peer_behavior, start_command, wait, wait_for,
+  move_clock, read_file, checkpoint, peer_address, run_command, set_peer, write_file,
 }
 import ./bench { Bench, planned }
 
@@ -439,6 +439,39 @@ test "a flaky controller that acts on requests late can't break the rules" (perc
 }
 
 type Flakiness = Int where 10 <= it <= 60
+
+// A run that stops at its first discharge, so that a late request finds the same level still set.
+fn expect_disarmed_or_warned(abort_after: Duration?) {
+  Peers.verdicts[1] = "reset"
+  process = start_command("run plan.json out")
+  if abort_after is some(time) {
+    wait(time)
+    process.signal(:int)
+  }
+
+  expect process.wait_for_exit(10m) is not none
+  wait(1m)  // Any request that was held up arrives in this time.
+  expect Peers.armed is none or process.stderr().contains("the gun may still be armed")
+}
+
+test "whichever request is held up, the gun ends up disarmed or the engineer is warned" {
+  set_time_limit(300s)
+  on_short_plan(() => {
+    path = each("/level", "/arm", "/shots", "/disarm")
+    delay = each(300ms, 3s, 25s)
+    response: PeerResponse = each(:slow(delay), :late(delay))
+    set_peer_behavior("gun", Behavior { path, response }, optional: true)
+    expect_disarmed_or_warned(each(none, 100ms, 1100ms, 2100ms, 12s))
+  })
+}
+
+test "a flaky controller's gun ends up disarmed, or the engineer is warned" (percent: Flakiness) {
+  set_time_limit(300s)
+  on_short_plan(() => {
+    set_peer("gun", :flaky(percent), optional: true)
+    expect_disarmed_or_warned(none)
+  })
+}
 
 test "a fire command that arrives during the resume doesn't fire" {
   on_short_plan(() => {
