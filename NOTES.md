@@ -32,6 +32,8 @@
   again from its level, and the run stops after three such misfires in a row.
 - An abort (SIGINT, SIGTERM or SIGHUP) takes up to 5 s to count the shot in flight and disarm the
   gun. The program then ends by that signal.
+- A request to arm that went unanswered could be carried out after the last disarm, so the command
+  then ends with a warning that the gun may still be armed.
 - `settle` asks the controller first, and is refused if that knows the answer. A shot that the
   controller said it fired can't be settled as not fired. If the controller then calls it canceled,
   it's in doubt.

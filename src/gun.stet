@@ -25,11 +25,24 @@ pub port Gun {
   fire(shot: ShotId) within forever -> fired | refused(Text) | unclear(Text)
   disarm() within forever -> disarmed | failed(Text)
 
+  // Whether a request to arm went unanswered. It could still be carried out, even after a disarm.
+  may_arm_late() readonly -> Bool
+
   // A controller that has restarted may not know the shot.
   read_back(shot: ShotId) within forever -> state(ShotState) | unknown | failed(Text)
 }
 
 pub type Controller { api: web.Client }
+
+// Remembers an unanswered request to arm, until the command ends. The Controller can't hold this
+// itself, since tests share it between tasks, and a shared type's methods can't wait.
+type ArmLog { is_any_unanswered: Bool = false }
+
+fn ArmLog.note_unanswered(edit self) { @is_any_unanswered = true }
+fn ArmLog.has_unanswered(self) -> Bool uses nothing { @is_any_unanswered }
+
+shared port Arms = ArmLog { note_unanswered, has_unanswered }
+default Arms = ArmLog {}
 
 pub type Rate = Int where 1 <= it <= 0x7fff_ffff  // This is the most that a WindowLimit takes.
 
@@ -57,7 +70,7 @@ pub Controller is Gun {
     :now_at(parse<Setting>(@api.send("/level", call)) catch e { return :failed(e.reason) })
   }
 
-  // A repeat does no harm, since it cancels the shot whose id was lost.
+  // A repeat can't add a discharge, since a shot whose id was lost is never fired.
   fn arm(self, setting: Setting) -> Gun.arm {
     claim if result is :armed(shot) {
       last web.Client.send returned :response(response)
@@ -66,7 +79,9 @@ pub Controller is Gun {
     }
 
     call = web.Request { method: "POST", body: :json(json.encode(setting)), effect: :repeatable }
-    armed = parse<Armed>(@api.send("/arm", call)) catch e { return :failed(e.reason) }
+    answer = @api.send("/arm", call)
+    if not is_over(answer) { Arms.note_unanswered() }
+    armed = parse<Armed>(answer) catch e { return :failed(e.reason) }
     :armed(armed.shot)
   }
 
@@ -90,6 +105,8 @@ pub Controller is Gun {
     if answer.status() == 200 { :disarmed } else { :failed(describe(answer)) }
   }
 
+  fn may_arm_late(self) -> Bool { Arms.has_unanswered() }
+
   fn read_back(self, shot: ShotId) -> Gun.read_back {
     claim if result is :state(state) {
       last web.Client.send returned :response(response)
@@ -105,6 +122,12 @@ pub Controller is Gun {
     found = parse<Shot>(answer) catch e { return :failed(e.reason) }
     :state(found.state)
   }
+}
+
+// Every try of the call has been carried out or refused, so none can take effect later.
+fn is_over(answer: web.SendResult) -> Bool {
+  :response(response) = answer else return answer.shows_not_done()
+  not response.maybe_duplicate and (response.status == 200 or 400 <= response.status < 500)
 }
 
 data Unusable { reason: Text }

@@ -53,6 +53,27 @@ test "a refusal gives the controller's reason" {
   })
 }
 
+test "the gun may arm late just if some try at arming it went unanswered" {
+  (statuses, may_arm_late): (List<Int>, Bool) = each(
+    ([200], false),
+    ([409], false),
+    ([429, 200], false),
+    ([0, 200], true),
+    ([500, 200], true),
+    ([0, 409], true),
+    ([202], true),
+  )
+  script = (statuses + [200]).map(status => {
+    Exchange { request: "POST /arm", status, body: `{"shot":"s1"}` }
+  })
+
+  _ = against(script, () => {
+    _ = Gun.arm(vbus)
+    expect Gun.arm(vbus) == :armed("s1")  // A later answer says nothing of the earlier request.
+    expect Gun.may_arm_late() == may_arm_late
+  })
+}
+
 test "a shot's id can't name another path" {
   script = [Exchange { request: "POST /arm", body: each(`{"shot":"../a"}`, `{"shot":""}`, "<p>") }]
   _ = against(script, () => { expect Gun.arm(vbus) is :failed(_) })

@@ -178,12 +178,20 @@ fn drive(edit run: Run) -> Exit {
   claim last print_report(printed) returned _ and identical(printed, run.state)
 
   exit = fire_the_rest(edit run)
-  as_cleanup(() => runner.disarm()) catch _ {
-    say("the gun may still be armed, since the controller didn't disarm it")
-  }
-
+  disarm_or_warn()
   print_report(run.state)
   exit
+}
+
+fn disarm_or_warn() {
+  as_cleanup(() => runner.disarm()) catch _ {
+    say("the gun may still be armed, since the controller didn't disarm it")
+    return
+  }
+
+  if Gun.may_arm_late() {
+    say("the gun may still be armed, since a request to arm it went unanswered and may arrive late")
+  }
 }
 
 fn fire_the_rest(edit run: Run) -> Exit {
