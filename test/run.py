@@ -1,5 +1,6 @@
 #!/usr/bin/env python3
 # Runs the built program against the simulated gun, on a real socket and in real time.
+import contextlib
 import json
 import os
 import pathlib
@@ -20,8 +21,9 @@ threading.Thread(target=server.serve_forever, daemon=True).start()
 os.environ["GUN_URL"] = f"http://127.0.0.1:{server.server_port}"
 
 
-def start(*arguments):
-    return subprocess.Popen([os.environ["PROGRAM"], *arguments], stdout=subprocess.PIPE, text=True)
+def start(*arguments, stderr=None):
+    command = [os.environ["PROGRAM"], *arguments]
+    return subprocess.Popen(command, stdout=subprocess.PIPE, stderr=stderr, text=True)
 
 
 def finish(process, exit_code):
@@ -65,6 +67,22 @@ pathlib.Path("large.json").write_text(json.dumps({"pins": pins}))
 assert len(finish(start("check", "large.json"), 0).splitlines()) == 5000
 assert finish(start("run", "large.json", "large"), 3).count("Pin P") == 5000
 assert len(gun.fired) == 14
+
+# An abort disarms the gun even if standard error is full, as when it goes to a pager.
+reader, writer = os.pipe()
+os.set_blocking(writer, False)
+with contextlib.suppress(BlockingIOError):
+    while True:
+        os.write(writer, b"x")
+os.set_blocking(writer, True)
+process = start("run", plan, "unread", stderr=writer)
+while gun.armed is None:
+    assert process.poll() is None, process.returncode
+    time.sleep(0.001)
+time.sleep(0.1)
+process.send_signal(signal.SIGTERM)
+finish(process, -signal.SIGTERM)
+assert len(gun.fired) == 14 and gun.armed is None, gun.armed
 
 times = [at for at, _ in gun.fired]
 assert all(later - earlier >= 1 for earlier, later in zip(times, times[1:])), times
