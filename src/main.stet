@@ -175,12 +175,22 @@ fn drive(edit run: Run) -> Exit {
   }
 
   claim after Gun.arm(_) returned _ { Gun.disarm called }
+
+  // A print can wait forever for its reader, so none comes while a shot is left armed.
+  claim before Log.line(_) { leaves_no_shot_armed() }
+  claim before Stdout.write(_) { leaves_no_shot_armed() }
+
   claim last print_report(printed) returned _ and identical(printed, run.state)
 
   exit = fire_the_rest(edit run)
   disarm_or_warn()
   print_report(run.state)
   exit
+}
+
+// Since each arming, the gun has fired or been asked to disarm.
+spec fn leaves_no_shot_armed() -> Bool {
+  after Gun.arm(_) returned _ { Gun.fire returned :fired or Gun.disarm called }
 }
 
 fn disarm_or_warn() {
