@@ -182,8 +182,10 @@ fn drive(edit run: Run) -> Exit {
 
   claim last print_report(printed) returned _ and identical(printed, run.state)
 
-  exit = fire_the_rest(edit run)
-  disarm_or_warn()
+  (exit, why_stopped) = fire_the_rest(edit run)
+  doubt = try_to_disarm()
+  if why_stopped is some(message) { say(message) }
+  if doubt is some(reason) { say("the gun may still be armed, since {reason}") }
   print_report(run.state)
   exit
 }
@@ -193,18 +195,14 @@ spec fn leaves_no_shot_armed() -> Bool {
   after Gun.arm(_) returned _ { Gun.fire returned :fired or Gun.disarm called }
 }
 
-fn disarm_or_warn() {
-  as_cleanup(() => runner.disarm()) catch _ {
-    say("the gun may still be armed, since the controller didn't disarm it")
-    return
-  }
-
-  if Gun.may_arm_late() {
-    say("the gun may still be armed, since a request to arm it went unanswered and may arrive late")
-  }
+// Disarms the gun. If it could still end up armed, returns why.
+fn try_to_disarm() -> Str? {
+  as_cleanup(() => runner.disarm()) catch _ { return "the controller didn't disarm it" }
+  if Gun.may_arm_late() { "a request to arm it went unanswered and may arrive late" } else { none }
 }
 
-fn fire_the_rest(edit run: Run) -> Exit {
+// If the run stops before its end, this also returns what to tell the engineer.
+fn fire_the_rest(edit run: Run) -> (Exit, Text?) {
   runner.carry_on(edit run) catch failure {
     (exit, message) = match failure {
       Stop(:device_reset(setting)) => explain(:device_reset(setting))
@@ -213,11 +211,10 @@ fn fire_the_rest(edit run: Run) -> Exit {
       io.Error(e) => (Exit.stopped, "the run can't be saved: {e}. Resume it when that's fixed")
     }
 
-    say(message)
-    return exit
+    return (exit, message)
   }
 
-  if report.all_passed(run.state.progress) { :ok } else { :not_passed }
+  (if report.all_passed(run.state.progress) { :ok } else { :not_passed }, none)
 }
 
 fn explain(stop: Stop) -> (Exit, Text) {
