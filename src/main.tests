@@ -123,6 +123,16 @@ test "a controller that's down stops the run, with a warning" {
   })
 }
 
+test "nothing is printed between a lost fire command and the disarm that follows it" {
+  on_bench(() => {
+    set_peer_behavior("gun", Behavior { path: "/shots", response: :drop })
+    set_peer_behavior("gun", Behavior { path: "/disarm", response: :slow(2s) })
+    process = start_command("run plan.json out")
+    wait(2500ms)
+    expect Peers.armed is not none and process.stderr() == ""
+  })
+}
+
 test "a run needs the controller's address" {
   scenarios.run(main, autostart: false, files: [("plan.json", demo_plan)], () => {
     expect run_command("run plan.json out")
