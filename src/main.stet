@@ -1,5 +1,6 @@
 // The esd command. README.md describes its subcommands and exit codes.
 import cli
+import client
 import error
 import io
 import json
@@ -7,6 +8,7 @@ import settings
 import sockets
 import system
 import tasks
+import web
 import ./gun { Gun }
 import ./plan { Plan }
 import ./progress { Verdict }
@@ -266,7 +268,11 @@ fn main() -> u8 {
   }
 
   options = cli.read<Options>("esd") catch e { return cli.report(e) }
-  (exit, abort) = sockets.until_signal([:int, :term, :hup], 10s, () => perform(options.command))
-  if abort is some(signal) { Signals.exit_with_signal(signal) }
-  exit.code
+
+  // The client would log a failed request at once, and might wait for that with the gun armed.
+  with web.Http = client.new_pool(quiet: true) {
+    (exit, abort) = sockets.until_signal([:int, :term, :hup], 10s, () => perform(options.command))
+    if abort is some(signal) { Signals.exit_with_signal(signal) }
+    exit.code
+  }
 }
