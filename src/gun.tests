@@ -53,6 +53,20 @@ test "a refusal gives the controller's reason" {
   })
 }
 
+test "the controller's reason is given even after a retry" {
+  interlock = Exchange { request: "POST /arm", status: 409, body: `{"error":"interlock open"}` }
+  _ = against([Exchange { request: "POST /arm", status: each(0, 503) }, interlock], () => {
+    expect Gun.arm(vbus) == :failed("interlock open (status 409)")
+  })
+}
+
+test "a controller that keeps failing gives its reason" {
+  fault = Exchange { request: "PUT /level", status: 500, body: `{"error":"no supply"}` }
+  _ = against(List.filled(4, fault), () => {
+    expect Gun.set_level(vbus) == :failed("no supply (status 500)")
+  })
+}
+
 test "the gun may arm late just if some try at arming it went unanswered" {
   (statuses, may_arm_late): (List<Int>, Bool) = each(
     ([200], false),
