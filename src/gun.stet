@@ -48,7 +48,13 @@ pub type Rate = Int where 1 <= it <= 0x7fff_ffff  // This is the most that a Win
 
 // `rate` is the most requests that the controller takes in a second.
 pub fn controller_at(url: Url, rate: Rate) -> Controller {
-  retry = web.Retry { statuses: [429, 500, 502, 503, 504], first_delay: 500ms, time_limit: 1m }
+  retry = web.Retry {
+    statuses: [429, 500, 502, 503, 504],
+    first_delay: 500ms,
+    time_limit: 1m,
+    keep_last_response: true,  // It has the reason. An earlier try may still have been carried out.
+  }
+
   max_rate = rate_limit.WindowLimit { n: rate, per: 1s }
   Controller { api: web.Client { site: web.site(url), timeout: 10s, retry, max_rate } }
 }
