@@ -1,8 +1,9 @@
 // These tests run the real main on a simulated machine, against the fake in bench.tests.
 import tasks
 import server/scenarios {
-  Behavior, CommandResult, PeerResponse, Peers, set_peer_behavior, start_command, wait, wait_for,
-  move_clock, read_file, checkpoint, peer_address, run_command, set_peer, write_file,
+  Behavior, CommandResult, PeerResponse, Peers, set_disk_fault, set_peer_behavior, start_command,
+  wait, wait_for, move_clock, read_file, checkpoint, peer_address, run_command, set_peer,
+  write_file,
 }
 import ./bench { Bench, planned }
 
@@ -193,6 +194,21 @@ test "a reset that wasn't read back stops the resume that finds it" {
     Peers.gives_results = true
     expect run_command("resume plan.json out").exit_code == 3 and Peers.fired.size == 1
     expect run_command("resume plan.json out").exit_code == 1 and Peers.fired == planned
+  })
+}
+
+test "a reset is told of even if its save fails partway" {
+  on_bench(() => {
+    Peers.verdicts[1] = "reset"
+    process = start_command("run plan.json out")
+    wait(500ms)
+
+    // A shot has three saves of two syncs each. The last sync comes after the file is replaced.
+    set_disk_fault(:error_after(5))
+    expect process.wait_for_exit(1m) == 4
+    set_disk_fault(:ok)
+    expect run_command("report out").stdout.contains("V): reset")
+    expect process.stderr().contains("VBUS at 4000 V positive, discharge 1: reset")
   })
 }
 
