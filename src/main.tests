@@ -433,6 +433,16 @@ test "whatever fails in a run and its resume, each discharge is fired and counte
   })
 }
 
+test "whatever fails, nothing is fired after a reset until the engineer has been told of it" {
+  set_time_limit(300s)
+  on_short_plan(() => {
+    Peers.verdicts[1] = "reset"
+    run = simulate(() => run_command("run plan.json out"))
+    if not run.stderr.contains("discharge 1: reset") { expect start_or_resume().exit_code == 3 }
+    expect Peers.fired.size == 1
+  })
+}
+
 test "whatever fails while a shot is settled, it's counted once and marked" {
   set_time_limit(300s)
   on_short_plan(() => {
