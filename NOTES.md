@@ -39,4 +39,5 @@
   it's in doubt.
 - A shot that's settled as not fired is tried again, and leaves no mark in the report.
 - Each process keeps to the request limit by itself. A 429 from the controller makes it wait.
-- The report goes to standard output, and a line for each shot to standard error.
+- The report goes to standard output, and a line for each shot to standard error. That line comes
+  before the result is saved, so a resume repeats it if the save didn't last.

@@ -229,8 +229,10 @@ fn settle_pending(edit run: Run) -> Verdict? {
 
   (pending, setting) = pending_shot(run)
   :known(verdict) = find_out(pending) else fail Stop.in_doubt(setting)
+
+  // This comes before the save, since a resume goes straight on from a reset that's been saved.
+  Log.line(shot_line(run, setting, verdict))
   run.settle(verdict)
-  log_shot(run, setting, verdict)
   if verdict == :reset { fail Stop.device_reset(setting) }
   verdict
 }
@@ -267,8 +269,9 @@ pub fn settle_by_hand(edit run: Run, verdict: Verdict?) {
   (pending, setting) = pending_shot(run)
   if find_out(pending) is :known(_) { fail NotTaken.controller_knows }
   if pending.is_acknowledged and verdict is none { fail NotTaken.did_fire }
+  line = shot_line(run, setting, verdict)
   run.settle(verdict, by_hand: true)
-  log_shot(run, setting, verdict)
+  Log.line(line)
 }
 
 // The controller has just said that it doesn't know the shot, or that it canceled one which it had
@@ -288,14 +291,15 @@ fn pending_shot(run: Run) -> (Pending, Setting) {
   (pending, setting)
 }
 
-fn log_shot(run: Run, setting: Setting, verdict: Verdict?) {
+// Describes the pending shot, before it's counted.
+fn shot_line(run: Run, setting: Setting, verdict: Verdict?) -> LogLine {
   line = if verdict is some(seen) {
-    "{setting}, discharge {run.state.progress.tally(setting).fired()}: {seen.name}"
+    "{setting}, discharge {run.state.progress.tally(setting).fired() + 1}: {seen.name}"
   } else {
     "{setting}: didn't fire"
   }
 
-  Log.line(system.unquoted_line(line))
+  system.unquoted_line(line)
 }
 
 // Once this has succeeded, no shot that was armed so far can fire.
