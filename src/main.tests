@@ -101,6 +101,17 @@ test "--rate limits the requests" {
   })
 }
 
+test "--rate holds between a run and its resume" {
+  on_bench(() => {
+    since = checkpoint()
+    Peers.verdicts[1] = "reset"
+    expect run_command("run plan.json out --rate 1").exit_code == 3
+    expect run_command("resume plan.json out --rate 1").exit_code == 1
+    calls = since.outgoing_calls("")
+    for i in 1..calls.size { expect calls[i].at - calls[i - 1].at >= 1000 }
+  })
+}
+
 test "a busy controller is waited for, unless it asks for over a minute" {
   on_bench(() => {
     since = checkpoint()
