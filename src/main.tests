@@ -1,5 +1,6 @@
 // These tests run the real main on a simulated machine, against the fake in bench.tests.
 import tasks
+import unix
 import server/scenarios {
   Behavior, CommandResult, PeerResponse, Peers, set_disk_fault, set_peer_behavior, start_command,
   wait, wait_for, move_clock, read_file, checkpoint, peer_address, run_command, set_peer,
@@ -569,6 +570,32 @@ test "two different runs on one gun still keep the gap, and count their own shot
   })
 }
 
+type LowRate = Int where 1 <= it <= 4
+data Turn { is_settle: Bool, cut: (Tenths, Signal)? }
+type Turns = List<Turn> where 2 <= it.size <= 6
+
+test "no series of commands goes over the request limit" (rate: LowRate, turns: Turns) {
+  set_time_limit(300s)
+  on_short_plan(() => {
+    since = checkpoint()
+    Peers.verdicts[1] = "reset"
+    for turn in turns {
+      verb = if read_file("out/run.json") is none { "run" } else { "resume" }
+      command: Text = if turn.is_settle { "settle out passed" } else { "{verb} plan.json out" }
+      process = start_command("{command} --rate {rate}")
+      if turn.cut is some((after, signal)) {
+        wait(100ms * after)
+        process.signal(signal.kind)
+      }
+
+      expect process.wait_for_exit(1m) is not none
+    }
+
+    calls = since.outgoing_calls("")
+    for i in rate..calls.size { expect calls[i].at - calls[i - rate].at >= 1000 }
+  })
+}
+
 // ## A model
 // The report is compared with what the bench saw, through any mix of results and interruptions.
 
@@ -576,7 +603,13 @@ type Fault = glitched | reset
 type Discharge = Int where 1 <= it <= 12
 type Faults = List<(Discharge, Fault)> where it.size <= 4
 
-type Signal = int | term | hup | kill
+table Signal | kind: unix.SignalKind {
+  int        | :int
+  term       | :term
+  hup        | :hup
+  kill       | :kill
+}
+
 type Tenths = Int where 1 <= it <= 40  // of a second
 data Interruption { after: Tenths, signal: Signal, restarts_controller: Bool }
 type Interruptions = List<Interruption> where it.size <= 4
@@ -638,13 +671,7 @@ fn take_turn(interruption: Interruption?, edit by_hand: List<Int>) -> Int {
   if interruption is some(cut) {
     wait(100ms * cut.after)
     fired = Peers.fired.size
-    process.signal(match cut.signal {
-      :int => :int
-      :term => :term
-      :hup => :hup
-      :kill => :kill
-    })
-
+    process.signal(cut.signal.kind)
     _ = process.wait_for_exit(1s)
     expect Peers.fired.size == fired
     if cut.signal is not :kill { expect Peers.armed is none }
