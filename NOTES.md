@@ -38,6 +38,7 @@
   controller said it fired can't be settled as not fired. If the controller then calls it canceled,
   it's in doubt.
 - A shot that's settled as not fired is tried again, and leaves no mark in the report.
-- Each process keeps to the request limit by itself. A 429 from the controller makes it wait.
+- A command waits a second before its first request, so that the request limit also holds from one
+  command to the next. A 429 from the controller makes it wait longer.
 - The report goes to standard output, and a line for each shot to standard error. That line comes
   before the result is saved, so a resume repeats it if the save didn't last.

@@ -1,6 +1,7 @@
 // The discharge gun, and the HTTP API of its controller, which README.md describes.
 import json { Json }
 import rate_limit
+import tasks
 import web
 import ./progress { Setting }
 
@@ -46,6 +47,8 @@ default Arms = ArmLog {}
 
 pub type Rate = Int where 1 <= it <= 0x7fff_ffff  // This is the most that a WindowLimit takes.
 
+const rate_period = 1s
+
 // `rate` is the most requests that the controller takes in a second.
 pub fn controller_at(url: Url, rate: Rate) -> Controller {
   retry = web.Retry {
@@ -55,9 +58,13 @@ pub fn controller_at(url: Url, rate: Rate) -> Controller {
     keep_last_response: true,  // It has the reason. An earlier try may still have been carried out.
   }
 
-  max_rate = rate_limit.WindowLimit { n: rate, per: 1s }
+  max_rate = rate_limit.WindowLimit { n: rate, per: rate_period }
   Controller { api: web.Client { site: web.site(url), timeout: 10s, retry, max_rate } }
 }
+
+// The client only counts its own process's requests, and the last command may just have used up the
+// limit. An abort waits for this too, since it goes on to disarm the gun.
+pub fn wait_out_last_command() { _ = as_cleanup(() => tasks.sleep(rate_period)) }
 
 data Armed is Json { shot: ShotId }
 data Shot is Json { state: ShotState }

@@ -133,6 +133,7 @@ fn settle_shot(folder: cli.File, observed: Observed, limits: Limits) -> Exit {
 
   controller = find_controller(limits)
   var run = saved_run.open(folder.path())
+  gun.wait_out_last_command()
   with Gun = controller {
     runner.settle_by_hand(edit run, observed.verdict) catch Stop(stop) {
       (exit, message) = explain(stop)
@@ -184,6 +185,7 @@ fn drive(edit run: Run) -> Exit {
 
   claim last print_report(printed) returned _ and identical(printed, run.state)
 
+  gun.wait_out_last_command()
   (exit, why_stopped) = fire_the_rest(edit run)
   doubt = try_to_disarm()
   if why_stopped is some(message) { say(message) }

@@ -2,9 +2,9 @@
 import tasks
 import unix
 import server/scenarios {
-  Behavior, CommandResult, PeerResponse, Peers, set_disk_fault, set_peer_behavior, start_command,
-  wait, wait_for, move_clock, read_file, checkpoint, peer_address, run_command, set_peer,
-  write_file,
+  Behavior, CommandResult, HostProcess, PeerResponse, Peers, set_disk_fault, set_peer_behavior,
+  start_command, wait, wait_for, move_clock, read_file, checkpoint, peer_address, run_command,
+  set_peer, write_file,
 }
 import ./bench { Bench, planned }
 
@@ -22,6 +22,13 @@ fn on_bench(story: fn()) {
     files: [("plan.json", demo_plan)],
     story,
   )
+}
+
+// Starts a command, and returns as its first request is due.
+fn start_driving(command: Str) -> HostProcess {
+  process = start_command(command)
+  wait(1s)
+  process
 }
 
 test "check describes a plan" {
@@ -140,7 +147,7 @@ test "nothing is printed between a lost fire command and the disarm that follows
   on_bench(() => {
     set_peer_behavior("gun", Behavior { path: "/shots", response: :drop })
     set_peer_behavior("gun", Behavior { path: "/disarm", response: :slow(2s) })
-    process = start_command("run plan.json out")
+    process = start_driving("run plan.json out")
     wait(2500ms)
     expect Peers.armed is not none and process.stderr() == ""
   })
@@ -212,7 +219,7 @@ test "a reset that wasn't read back stops the resume that finds it" {
 test "a reset is told of even if its save fails partway" {
   on_bench(() => {
     Peers.verdicts[1] = "reset"
-    process = start_command("run plan.json out")
+    process = start_driving("run plan.json out")
     wait(500ms)
 
     // A shot has three saves of two syncs each. The last sync comes after the file is replaced.
@@ -246,7 +253,7 @@ test "a resume refuses a changed plan, a missing run and a damaged one" {
 
 test "only one command at a time drives a run, though its report can be read" {
   on_bench(() => {
-    first = start_command("run plan.json out")
+    first = start_driving("run plan.json out")
     wait(3s)
     expect run_command("resume plan.json out")
       == CommandResult { exit_code: 2, stderr: "esd: another command is using that folder\n" }
@@ -258,7 +265,7 @@ test "only one command at a time drives a run, though its report can be read" {
 test "whenever it's aborted, it fires no more, disarms, counts every shot and can be resumed" {
   on_bench(() => {
     Peers.fire_reply_ms = 400  // Some of the aborts come while the gun is firing.
-    process = start_command("run plan.json out")
+    process = start_driving("run plan.json out")
     wait(200ms * each(1..16))
     fired = Peers.fired.size
     process.signal(:int)
@@ -273,9 +280,21 @@ test "whenever it's aborted, it fires no more, disarms, counts every shot and ca
   })
 }
 
+test "an abort before the first request only disarms the gun" {
+  on_bench(() => {
+    since = checkpoint()
+    process = start_command("run plan.json out")
+    wait(100ms)
+    process.signal(:int)
+    expect process.wait_for_exit(1s) == 130
+    expect process.stderr() == "esd: aborted. The run can be resumed\n"
+    expect since.outgoing_calls("").size == 1 and since.outgoing_calls("POST /disarm").size == 1
+  })
+}
+
 test "an abort doesn't wait long for a controller that hangs" {
   on_bench(() => {
-    process = start_command("run plan.json out")
+    process = start_driving("run plan.json out")
     wait(500ms)
     set_peer("gun", :stall)
     wait(1s)
@@ -289,7 +308,7 @@ test "an abort doesn't wait long for a controller that hangs" {
 test "an abort warns if its disarm may have overtaken a request to arm" {
   on_bench(() => {
     set_peer_behavior("gun", Behavior { path: "/arm", response: :slow(300ms) })
-    process = start_command("run plan.json out")
+    process = start_driving("run plan.json out")
     wait(100ms)
     process.signal(:int)
     expect process.wait_for_exit(1s) == 130
@@ -359,7 +378,7 @@ test "two engineers who settle a shot at once count it once" {
 
 test "a shot that's settled as not fired is tried again" {
   on_bench(() => {
-    process = start_command("run plan.json out")
+    process = start_driving("run plan.json out")
     wait(500ms)
     set_peer("gun", :down)
     expect process.wait_for_exit(1m) == 4 and Peers.fired.is_empty()
@@ -491,7 +510,7 @@ type Flakiness = Int where 10 <= it <= 60
 // A run that stops at its first discharge, so that a late request finds the same level still set.
 fn expect_disarmed_or_warned(abort_after: Duration?) {
   Peers.verdicts[1] = "reset"
-  process = start_command("run plan.json out")
+  process = start_driving("run plan.json out")
   if abort_after is some(time) {
     wait(time)
     process.signal(:int)
@@ -523,7 +542,7 @@ test "a flaky controller's gun ends up disarmed, or the engineer is warned" (per
 
 test "a fire command that arrives during the resume doesn't fire" {
   on_short_plan(() => {
-    process = start_command("run plan.json out")
+    process = start_driving("run plan.json out")
     wait(500ms)
     set_peer("gun", :slow(each(100ms, 700ms, 1500ms)))
     wait(550ms)
@@ -667,7 +686,7 @@ fn rows_in(printed: Str) -> List<Text> {
 fn take_turn(interruption: Interruption?, edit by_hand: List<Int>) -> Int {
   earlier = Peers.fired.size
   verb = if read_file("out/run.json") is none { "run" } else { "resume" }
-  process = start_command("{verb} plan.json out")
+  process = start_driving("{verb} plan.json out")
   if interruption is some(cut) {
     wait(100ms * cut.after)
     fired = Peers.fired.size
