@@ -17,6 +17,7 @@ import ./runner { Stop }
 import ./saved_run { Run }
 
 // The runner's claims cover every discharge, since nothing else can cause one.
+claim never uses network except [Gun]
 claim never uses Gun.fire except [runner.attempt]
 claim never uses Gun.set_level except [runner.carry_on]
 claim never uses Gun.arm except [runner.carry_on]
