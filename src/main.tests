@@ -109,6 +109,12 @@ test "--rate limits the requests" {
   })
 }
 
+test "--rate is 10 by default" {
+  on_bench(() => {
+    expect run_command("run --help").stdout.contains("(10 by default)")
+  })
+}
+
 test "--rate holds between a run and its resume" {
   on_bench(() => {
     since = checkpoint()
@@ -402,6 +408,19 @@ test "the engineer can't overrule the controller" {
     expect run_command("resume plan.json out").exit_code == 1 and Peers.fired == planned
     expect run_command("settle out passed")
       == CommandResult { exit_code: 2, stderr: "esd: no shot is in doubt\n" }
+  })
+}
+
+test "a shot that stays armed after a disarm can't be resumed past or settled" {
+  on_bench(() => {
+    kill_while_firing()
+    Peers.shots["s1"] = "armed"
+    for command in ["resume plan.json out", "settle out not-fired", "settle out passed"] {
+      stopped = run_command(command)
+      expect stopped.exit_code == 4 and stopped.stderr.contains("the shot is still armed")
+    }
+
+    expect Peers.fired.size == 1 and run_command("report out").stdout.contains("may have fired")
   })
 }
 
