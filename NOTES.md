@@ -10,6 +10,22 @@
 - **Who moves the gun to the next pin?** We assume that the controller switches pins itself, so the
   pin is sent and confirmed with the level, and the run doesn't pause between pins.
 - **What is the controller's request limit?** We assume 10 a second, and `--rate` changes that.
+- **Should a run be tied to its controller?** Today `resume` and `settle` use whatever GUN_URL
+  names, since an address may change. Given another bench's, a resume fires at that bench's device,
+  and takes its result for a pending shot with the same id. The run could save the address and
+  refuse another, or the API could name the controller.
+- **May two runs share a gun?** Only the folder is locked. Two runs keep the gap and their own
+  counts, but they cancel each other's shots, each uses the whole request limit, and a reset stops
+  only the run that caused it. Refusing the second would need the controller's help.
+- **Could a disarm also clear the level?** The controller would then refuse a late request to arm.
+  Today the runner can only warn of one.
+- **Does a refusal to fire show that the shot didn't fire?** We ask the controller anyway. If it has
+  restarted, the shot is in doubt, the refusal isn't shown, and `settle` takes any result. Trusting
+  the refusal would spare that question, but miscount if a proxy ever sent the command twice.
+- **Can two names be the same pin?** `VBUS` and `vbus` count as two, each with its own maximum. If
+  the controller takes them as one, the plan should be refused.
+- **Should the report show shots that were settled as not fired?** Today it doesn't, though an audit
+  may want every decision that was made by hand.
 
 ## Rules that must always hold
 1. Two discharges are never less than a second apart, even across retries and resumes.
@@ -27,17 +43,19 @@
 - `run` refuses a folder that already has a run, and `resume` refuses a plan that has changed.
 - Only one command at a time may change a folder. `report` works at any time.
 - A refusal, or a confirmation of some other setting, stops the run at once.
-- A request other than firing has 10 s to be answered, and is tried up to four times in a minute.
+- A request has 10 s to be answered. Unless it's to fire, it's tried up to four times in a minute.
 - A fire command is never sent again. If it's lost and the gun didn't fire, that discharge starts
   again from its level, and the run stops after three such misfires in a row.
 - An abort (SIGINT, SIGTERM or SIGHUP) takes up to 5 s to count the shot in flight and disarm the
-  gun. The program then ends by that signal.
+  gun. The program then ends by that signal. A second Ctrl-C, or Ctrl-\, ends it at once like a
+  kill, which may leave the gun armed with no warning.
+- A run that stops says why only once it has tried to disarm the gun.
 - A request to arm that went unanswered could be carried out after the last disarm, so the command
   then ends with a warning that the gun may still be armed.
-- `settle` asks the controller first, and is refused if that knows the answer. A shot that the
-  controller said it fired can't be settled as not fired. If the controller then calls it canceled,
-  it's in doubt.
-- A shot that's settled as not fired is tried again, and leaves no mark in the report.
+- `settle` asks the controller first, and is refused if that knows the answer. Once the run has
+  saved the controller's word that a shot fired, it can't be settled as not fired. If the controller
+  then calls it canceled, it's in doubt.
+- A shot that's settled as not fired is tried again.
 - A command waits a second before its first request, so that the request limit also holds from one
   command to the next. A 429 from the controller makes it wait longer.
 - The report goes to standard output, and a line for each shot to standard error. That line comes

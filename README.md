@@ -17,7 +17,8 @@ passed, glitched or reset. It prints a report for each pin, and a run that stops
 
 Each run keeps its progress in a folder of its own. A glitch is counted and the run goes on. A reset
 is counted and stops it. Ctrl-C aborts it. The gun is disarmed at the end, or you're warned that it
-couldn't be. `--rate N` gives the controller's limit in requests a second, which is 10 by default.
+may still be armed. A kill or a second Ctrl-C skips that. `--rate N` gives the controller's limit in
+requests a second, which is 10 by default.
 
 If the controller restarts and forgets a shot before its result is saved, the run stops and doesn't
 guess. Say what you saw with `esd settle FOLDER RESULT`, where RESULT is `passed`, `glitched`,
@@ -31,6 +32,7 @@ guess. Say what you saw with `esd settle FOLDER RESULT`, where RESULT is `passed
 | 3 | Stopped because the device reset |
 | 4 | Stopped because the controller refused or didn't answer, or the run couldn't be saved |
 | 5 | Stopped with a shot in doubt, which needs `settle` |
+| 101 | It would have been 0, but the output couldn't be written. Or the program hit a bug |
 
 ## The plan
 
@@ -63,18 +65,20 @@ again, even after a restart.
 ## What's proved, and what's tested
 
 All of this trusts the controller to keep to that API. The proofs are about one command at a time,
-and assume that it isn't aborted.
+and assume that it isn't aborted and that its output can be written.
 
 **Proved, of firing**
 - The runner never asks for a level, or arms the gun, above a pin's maximum. It keeps to the plan
   that the command has just read, even on a resume.
 - It fires only a shot that it armed after the controller confirmed that same pin, level and polarity.
-- Between arming and firing, it waits for a rate limiter that it has paused for a second, and saves
-  the shot's id. It sends at most one fire request for each arming.
+- Between arming and firing, it pauses a rate limiter for a second, waits for a turn, and saves the
+  shot's id. It sends at most one fire request for each arming.
 - Pins and levels come in the plan's order. It fires only at a setting that the plan lists, once
   every earlier pin, and every earlier level of that pin, has all its discharges counted.
 - Once a command has read back a reset, it fires nothing more.
-- A run that has armed the gun asks to disarm it afterward, whether it finishes or stops.
+- A run that has armed the gun asks to disarm it afterward, whether it finishes or stops. After
+  each arming, it prints nothing of its own until it has fired or asked to disarm.
+- Only the code for the gun's operations, which these rules are about, can reach the network.
 
 **Proved, of counting**
 - A new run starts with no results, and a resume loses none of those that it loaded.
@@ -104,7 +108,10 @@ and assume that it isn't aborted.
 - That the gun's real discharges are a second apart and match the counts, with the right results,
   across lost, late and refused requests, kills, power cuts and clock changes.
 - All that happens after an abort, and when two commands run at once.
-- The HTTP requests' paths, bodies, retries and rate, and that a saved run reads back as it was.
+- That the gun really ends up disarmed or you're warned, and that you're told of a reset before a
+  resume goes on from it.
+- The HTTP requests' paths, bodies, retries and rate, including from one command to the next, and
+  that a saved run reads back as it was.
 - The report's text, including its marks. It's compared with what a fake gun saw, through generated
   glitches, resets, signals and controller restarts.
 - Which of the exit codes 2 to 5 a stop gives.
