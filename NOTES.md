@@ -1,29 +1,13 @@
 # Notes
 
 ## Open questions
-- **What is the controller's API?** The spec gives none, so README.md defines one. Rules 1, 2 and 4
-  depend on the controller firing only the shot that it armed last, and saying afterward whether it
-  did. Without that, no runner could tell a lost command from a lost reply.
-- **Does the polarity change after every discharge, or after its whole count?** The spec says both
-  "alternating" and "in the order the plan gives". By default it changes after every discharge
-  (+ - + -), and a pin can ask for `"sequence": "grouped"` (+ + - -).
-- **Who moves the gun to the next pin?** We assume that the controller switches pins itself, so the
-  pin is sent and confirmed with the level, and the run doesn't pause between pins.
-- **What is the controller's request limit?** We assume 10 a second, and `--rate` changes that.
 - **Should a run be tied to its controller?** Today `resume` and `settle` use whatever GUN_URL
   names, since an address may change. Given another bench's, a resume fires at that bench's device,
   and takes its result for a pending shot with the same id. The run could save the address and
   refuse another, or the API could name the controller.
-- **May two runs share a gun?** Only the folder is locked. Two runs keep the gap and their own
-  counts, but they cancel each other's shots, each uses the whole request limit, and a reset stops
-  only the run that caused it. Refusing the second would need the controller's help.
-- **Could a disarm also clear the level?** The controller would then refuse a late request to arm.
-  Today the runner can only warn of one.
 - **Does a refusal to fire show that the shot didn't fire?** We ask the controller anyway. If it has
   restarted, the shot is in doubt, the refusal isn't shown, and `settle` takes any result. Trusting
   the refusal would spare that question, but miscount if a proxy ever sent the command twice.
-- **Can two names be the same pin?** `VBUS` and `vbus` count as two, each with its own maximum. If
-  the controller takes them as one, the plan should be refused.
 - **Should the report show shots that were settled as not fired?** Today it doesn't, though an audit
   may want every decision that was made by hand.
 
@@ -39,7 +23,7 @@
 
 ## Other rules
 - A plan is refused if it repeats a pin, a level or a polarity, has an empty list or an unknown
-  field, or has a pin name that's blank or unprintable. Pin names are compared exactly.
+  field, or has a pin name that's blank or unprintable.
 - `run` refuses a folder that already has a run, and `resume` refuses a plan that has changed.
 - Only one command at a time may change a folder. `report` works at any time.
 - A refusal, or a confirmation of some other setting, stops the run at once.

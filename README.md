@@ -20,6 +20,10 @@ is counted and stops it. Ctrl-C aborts it. The gun is disarmed at the end, or yo
 may still be armed. A kill or a second Ctrl-C skips that. `--rate N` gives the controller's limit in
 requests a second, which is 10 by default.
 
+**A gun serves one run at a time, and it's your duty to see to that.** The runner can't tell that
+another is using the gun. Two runs would cancel each other's shots, each would use the whole request
+limit, and a reset would stop only one of them.
+
 If the controller restarts and forgets a shot before its result is saved, the run stops and doesn't
 guess. Say what you saw with `esd settle FOLDER RESULT`, where RESULT is `passed`, `glitched`,
 `reset` or `not-fired`, and then resume. The report marks a result that was entered by hand.
@@ -44,11 +48,13 @@ guess. Say what you saw with `esd settle FOLDER RESULT`, where RESULT is `passed
 Pins and levels are taken in the order given, and levels are in whole volts. Each polarity gets
 `count` discharges at each level. They alternate (+ - + -), unless the pin has
 `"sequence": "grouped"` (+ + - -). A plan with a level above its pin's `max_volts` is refused.
+Pin names are compared exactly, so `A` and `a` are two pins.
 
 ## The controller's API
 
 A setting is `{"pin": "VBUS", "volts": 4000, "polarity": "positive"}`. Success is status 200, and a
-refusal is a 4xx, which may have `{"error": "why"}`.
+refusal is a 4xx, which may have `{"error": "why"}`. The controller switches to the setting's pin
+itself, so a run doesn't pause between pins.
 
 | Request | Answer |
 |-|-|

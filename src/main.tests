@@ -43,6 +43,27 @@ test "check describes a plan" {
   })
 }
 
+test "pins whose names differ only in case are two pins" {
+  cased = `
+    {"pins": [
+      {"name": "A", "max_volts": 2000, "levels": [2000], "polarities": ["positive", "negative"],
+       "count": 10},
+      {"name": "a", "max_volts": 8000, "levels": [4000, 8000], "polarities": ["negative"],
+       "count": 5}
+    ]}
+    `
+  on_bench(() => {
+    write_file("cased.json", cased)
+    expect run_command("check cased.json") == CommandResult {
+      stdout: """
+        A: 10 positive and 10 negative, alternating, at 2000 V
+        a: 5 negative, alternating, at 4000, 8000 V
+
+        """,
+    }
+  })
+}
+
 test "check says what's wrong with a plan" {
   on_bench(() => {
     write_file("high.json", demo_plan.replace("[2000]", "[2001]"))
