@@ -655,6 +655,57 @@ test "no series of commands goes over the request limit" (rate: LowRate, turns: 
   })
 }
 
+// ## A run's own bench
+// Every peer is the same Bench, so a request's peer is all that tells one address from another.
+
+fn vbus_plan(count: Int) -> Text {
+  pin = `"name":"VBUS","max_volts":4000,"levels":[4000],"polarities":["positive"]`
+  "\{\"pins\":[\{{pin},\"count\":{count}\}]\}"
+}
+
+fn on_vbus(count: Int, story: fn()) {
+  on_bench(() => {
+    write_file("plan.json", vbus_plan(count))
+    Peers.expected = List.filled(count, "VBUS 4000 positive")
+    story()
+  })
+}
+
+fn run_at(address: Str, command: Str) -> CommandResult {
+  run_command("GUN_URL='{address}' {command}")
+}
+
+fn stop_before_reading_a_glitch() {
+  Peers.verdicts[1] = "glitched"
+  Peers.gives_results = false
+  expect run_command("run plan.json out").exit_code == 4
+  Peers.gives_results = true
+}
+
+test "a resume on another bench can't pass a pin that glitched" {
+  on_vbus(2, () => {
+    (own, other) = (peer_address("gun"), peer_address("other"))
+    stop_before_reading_a_glitch()
+
+    Peers.shots["s1"] = "passed"  // The other bench has a shot with the same id.
+    (since, saved) = (checkpoint(), read_file("out/run.json"))
+    for command in ["resume plan.json out", "settle out passed"] {
+      expect run_at(other, command) == CommandResult {
+        exit_code: 2,
+        stderr: "esd: this run belongs to the bench at {own}, but GUN_URL names {other}. "
+          + "If that's the same bench, say so with esd move\n",
+      }
+    }
+
+    expect since.outgoing_calls("").is_empty() and read_file("out/run.json") == saved
+
+    Peers.shots["s1"] = "glitched"
+    resumed = run_at("{own}/", "resume plan.json out")
+    expect resumed.exit_code == 1 and Peers.fired.size == 2
+    expect resumed.stdout.lines()[2] == "4000 V  positive  2 of 2       1         1      0"
+  })
+}
+
 // ## A model
 // The report is compared with what the bench saw, through any mix of results and interruptions.
 
