@@ -61,7 +61,8 @@ pub Bench is Peers {
       return FakeResponse { status: 429, headers: [("retry-after", "{seconds}")] }
     }
 
-    match request.route {
+    // The controller answers below /left too, which makes a second address on the same port.
+    match request.route.filter(part => part != "left") {
       ["PUT", "level"] => {
         @disarm()
         @level = setting_in(request)

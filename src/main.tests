@@ -706,6 +706,91 @@ test "a resume on another bench can't pass a pin that glitched" {
   })
 }
 
+type Site = gun | other | below_gun
+
+fn Site.peer(self) -> Str {
+  if self is :other { "other" } else { "gun" }
+}
+
+fn Site.address(self) -> Text {
+  peer_address(@peer()) + if self is :below_gun { "/left" } else { "" }
+}
+
+// What may follow an address without making it another.
+table Ending | written: Str {
+  bare       | ""
+  slash      | "/"
+  key        | "?key=hunter2"
+  both       | "/?next=/&key=hunter2?"
+}
+
+type Errand = drive | settle
+data Visit { errand: Errand, site: Site, ending: Ending, kill_after: Tenths?, restarts: Bool }
+type Visits = List<Visit> where 2 <= it.size <= 6
+
+// Runs one command, and returns the site that the run belongs to afterward.
+fn pay(visit: Visit, owner: Site?) -> Site? {
+  (since, saved) = (checkpoint(), read_file("out/run.json"))
+  command = match visit.errand {
+    :drive => if saved is none { "run plan.json out" } else { "resume plan.json out" }
+    :settle => "settle out passed"
+  }
+
+  address = visit.site.address()
+  process = start_command("GUN_URL='{address}{visit.ending.written}' {command}")
+  if visit.kill_after is some(tenths) {
+    wait(100ms * tenths + 70ms)  // This is never between a shot's save and its fire command.
+    process.signal(:kill)
+  }
+
+  exit_code = process.wait_for_exit(1m)
+  if visit.restarts { Peers.restart() }
+  calls = since.outgoing_calls("")
+  expect not "{process.stdout()}{process.stderr()}{read_file("out/run.json") else ""}".contains(
+    "hunter2"
+  )
+
+  if owner is some(own) and own != visit.site {
+    expect exit_code == 2 and calls.is_empty() and read_file("out/run.json") == saved
+    expect process.stderr().contains("at {own.address()}, but GUN_URL names {address}. ")
+    return own
+  }
+
+  expect not process.stderr().contains("belongs to")
+  expect calls.all(call => call.peer == visit.site.peer())
+  if calls.any(call => call.contains("/fire")) { visit.site } else { owner }
+}
+
+test "a run takes any address until it tries to fire, and then only that one" (visits: Visits) {
+  set_time_limit(300s)
+  on_short_plan(() => {
+    Peers.fire_reply_ms = 600
+    var owner: Site? = none
+    for visit in visits { owner = pay(visit, owner) }
+  })
+}
+
+test "whatever fails, a run that has fired sends nothing to another address" {
+  set_time_limit(300s)
+  on_vbus(1, () => {
+    _ = simulate(() => run_command("run plan.json out"))
+    if not Peers.fired.is_empty() {
+      since = checkpoint()
+      expect run_at(peer_address("other"), "resume plan.json out").exit_code == 2
+      expect since.outgoing_calls("").is_empty()
+    }
+  })
+}
+
+test "a slip in the address can be corrected before the run tries to fire" {
+  on_vbus(2, () => {
+    nobody = peer_address("nobody")
+    set_peer("nobody", :down)
+    expect run_at(nobody, "run plan.json out").exit_code == 4
+    expect run_command("resume plan.json out").exit_code == 0 and Peers.fired.size == 2
+  })
+}
+
 // ## A model
 // The report is compared with what the bench saw, through any mix of results and interruptions.
 
