@@ -1,10 +1,6 @@
 # Notes
 
 ## Open questions
-- **Should a run be tied to its controller?** Today `resume` and `settle` use whatever GUN_URL
-  names, since an address may change. Given another bench's, a resume fires at that bench's device,
-  and takes its result for a pending shot with the same id. The run could save the address and
-  refuse another, or the API could name the controller.
 - **Does a refusal to fire show that the shot didn't fire?** We ask the controller anyway. If it has
   restarted, the shot is in doubt, the refusal isn't shown, and `settle` takes any result. Trusting
   the refusal would spare that question, but miscount if a proxy ever sent the command twice.
@@ -20,11 +16,14 @@
 5. No pin gets more than its maximum voltage.
 6. Nothing more is fired after the device resets or I abort, until I resume.
 7. The report shows what happened. It never calls a pin passed unless all its discharges passed.
+8. Once a run belongs to an address, it sends nothing to any other until I move it.
 
 ## Other rules
 - A plan is refused if it repeats a pin, a level or a polarity, has an empty list or an unknown
   field, or has a pin name that's blank or unprintable.
 - `run` refuses a folder that already has a run, and `resume` refuses a plan that has changed.
+- A run that was saved with no address belongs to that of its next attempt to fire, or of its next
+  settled shot, whether I settle it or a resume reads it back.
 - Only one command at a time may change a folder. `report` works at any time.
 - A refusal, or a confirmation of some other setting, stops the run at once.
 - A request has 10 s to be answered. Unless it's to fire, it's tried up to four times in a minute.

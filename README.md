@@ -32,11 +32,21 @@ guess. Say what you saw with `esd settle FOLDER RESULT`, where RESULT is `passed
 |-|-|
 | 0 | Every discharge in the plan passed, or `check` or `settle` succeeded |
 | 1 | The plan is finished, with a glitch or a reset. From `report`, it may also be unfinished |
-| 2 | A problem with the command, the plan or the folder. Nothing was fired |
+| 2 | A problem with the command, the plan, the folder or the address. Nothing was fired |
 | 3 | Stopped because the device reset |
 | 4 | Stopped because the controller refused or didn't answer, or the run couldn't be saved |
 | 5 | Stopped with a shot in doubt, which needs `settle` |
 | 101 | It would have been 0, but the output couldn't be written. Or the program hit a bug |
+
+## A run's bench
+
+A run belongs to the address in GUN_URL from its first attempt to fire. Until then any address will
+do. At another address, `resume` and `settle` send nothing, change nothing and exit with 2.
+Addresses are compared as written, less any query and final slash. A query may hold a key, so it's
+never saved or printed.
+
+**The runner knows a bench only by its address.** It can't tell if another bench takes over that
+address, or if two benches differ only in their queries.
 
 ## The plan
 

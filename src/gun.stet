@@ -10,6 +10,12 @@ pub type ShotId = Text where not it.is_empty() and it.bytes.all(is_id_byte)
 
 fn is_id_byte(byte: u8) -> Bool { byte.is_letter() or byte.is_digit() or byte is '-' | '_' }
 
+// All that tells one bench from another. It's saved and printed, so it never has a URL's query,
+// which may hold a key.
+pub type Address = Text where not it.has('?')
+
+pub fn address_in(url: Str) -> Address { url.cut('?').0.trim_suffix("/") }
+
 // A canceled shot didn't fire and never will. The last three did fire.
 pub type ShotState = armed | canceled | passed | glitched | reset
 

@@ -12,6 +12,14 @@ with Gun = slow_controller()
 const vbus = Setting { pin: "VBUS", volts: 4000, polarity: :negative }
 const vbus_json = `{"pin":"VBUS","volts":4000,"polarity":"negative"}`
 
+test address_in {
+  "http://gun:80"             => "http://gun:80"
+  "HTTP://Gun/Left/"          => "HTTP://Gun/Left"
+  "http://gun//"              => "http://gun/"
+  "http://gun?key=a/"         => "http://gun"
+  "http://gun/left/?key=a?b/" => "http://gun/left"
+}
+
 test "a level is sent again until the controller answers" {
   script = [
     Exchange { request: "PUT /level", status: 503 },

@@ -90,9 +90,12 @@ fn read_plan(file: cli.File) -> Plan {
   }
 }
 
-fn find_controller(limits: Limits) -> gun.Controller {
-  url = settings.url("GUN_URL") else fail CannotStart { message: "GUN_URL isn't set" }
-  gun.controller_at(url, limits.rate)
+fn find_controller(limits: Limits) -> (gun.Controller, gun.Address) {
+  // The address comes from the text, since a Url's scheme may no longer be as it was written.
+  (some(url), some(written)) = (settings.url("GUN_URL"), settings.text("GUN_URL"))
+    else fail CannotStart { message: "GUN_URL isn't set" }
+
+  (gun.controller_at(url, limits.rate), gun.address_in(written))
 }
 
 fn check_plan(file: cli.File) -> Exit {
@@ -101,14 +104,14 @@ fn check_plan(file: cli.File) -> Exit {
 }
 
 fn start_run(file: cli.File, folder: cli.File, limits: Limits) -> Exit {
-  controller = find_controller(limits)
-  var run = saved_run.create(folder.path(), read_plan(file))
+  (controller, address) = find_controller(limits)
+  var run = saved_run.create(folder.path(), read_plan(file), address)
   with Gun = controller { drive(edit run) }
 }
 
 fn resume_run(file: cli.File, folder: cli.File, limits: Limits) -> Exit {
-  controller = find_controller(limits)
-  var run = saved_run.open(folder.path())
+  (controller, address) = find_controller(limits)
+  var run = saved_run.open(folder.path(), address)
 
   // Otherwise an engineer could lower a pin's maximum, and the run would keep to the old one.
   if read_plan(file) != run.state.progress.plan {
@@ -132,8 +135,8 @@ fn settle_shot(folder: cli.File, observed: Observed, limits: Limits) -> Exit {
 
   claim (succeeds and result is :ok) == runner.settle_by_hand returned _
 
-  controller = find_controller(limits)
-  var run = saved_run.open(folder.path())
+  (controller, address) = find_controller(limits)
+  var run = saved_run.open(folder.path(), address)
   gun.wait_out_last_command()
   with Gun = controller {
     runner.settle_by_hand(edit run, observed.verdict) catch Stop(stop) {

@@ -791,6 +791,100 @@ test "a slip in the address can be corrected before the run tries to fire" {
   })
 }
 
+test "addresses are compared as they're written" {
+  on_vbus(1, () => {
+    expect run_command("run plan.json out").exit_code == 0
+    (from, to) = each(("127.0.0.1", "localhost"), ("http:", "HTTP:"), ("http:", "https:"))
+    refused = run_at(peer_address("gun").replace(from, to), "resume plan.json out")
+    expect refused.exit_code == 2 and refused.stderr.contains("belongs to")
+  })
+}
+
+test "a query is sent to the controller, and nowhere else" {
+  on_vbus(1, () => {
+    since = checkpoint()
+    response: PeerResponse = each(:ok, :drop, :stall, :status(403))
+    set_peer_behavior("gun", Behavior { path: "/shots", response })
+    _ = run_at("{peer_address("gun")}?key=hunter2", "run plan.json out")
+    expect since.places_reached("hunter2") == [:peer("gun")]
+    expect read_file("out/run.json")?.contains("hunter2") == false
+  })
+}
+
+test "a redirect to another address isn't followed" {
+  on_vbus(1, () => {
+    since = checkpoint()
+    headers: List<(Text, Text)> = [("location", "{peer_address("other")}/shots/s1")]
+    set_peer_behavior("gun", Behavior { path: "/shots", response: :status(307), headers })
+    expect run_command("run plan.json out").exit_code == 4
+    expect since.outgoing_calls("").all(call => call.peer == "gun")
+  })
+}
+
+// A run of vbus_plan(3), from before runs had addresses.
+fn write_old_run(tally: Str, pending: Str) {
+  write_file("out/run.json", concat([
+    `{"progress":{"plan":{"pins":[{"name":"VBUS","max_volts":4000,"levels":[4000],`,
+    `"polarities":["positive"],"count":3,"sequence":"alternating"}]},`,
+    `"tallies":[[{"pin":"VBUS","volts":4000,"polarity":"positive"},`,
+    tally,
+    `]]},"pending":`,
+    pending,
+    "\}",
+  ]))
+}
+
+const two_counted = `{"passed":1,"glitched":1,"reset":0,"by_hand":1}`
+const third_pending = `{"shot":"s3","is_acknowledged":true}`
+
+const old_report = """
+  Pin VBUS (maximum 4000 V): glitched, unfinished
+   level  polarity   fired  passed  glitched  reset
+  4000 V  positive  2 of 3       1         1      0  (1 entered by hand)
+
+  A shot on VBUS at 4000 V positive may have fired, and isn't counted yet.
+
+  """
+
+test "a run that was saved with no address still opens" {
+  scenarios.run(main, autostart: false, () => {
+    write_old_run(two_counted, third_pending)
+    expect run_command("report out") == CommandResult { exit_code: 1, stdout: old_report }
+
+    write_old_run(`{"passed":3,"glitched":0,"reset":0,"by_hand":0}`, "null")
+    expect run_command("report out") == CommandResult {
+      stdout: """
+        Pin VBUS (maximum 4000 V): passed
+         level  polarity   fired  passed  glitched  reset
+        4000 V  positive  3 of 3       3         0      0
+
+        """,
+    }
+  })
+}
+
+test "a run that was saved with no address takes that of its next shot, fired or settled" {
+  (pending, is_known, command, exit_code) = each(
+    ("null", false, "resume plan.json out", 1),
+    (third_pending, true, "resume plan.json out", 1),
+    (third_pending, false, "settle out passed", 0),
+  )
+  on_vbus(3, () => {
+    write_old_run(two_counted, pending)
+
+    // A command that neither fires nor settles a shot leaves it free.
+    other = peer_address("other")
+    if pending == "null" { set_peer("other", :down) }
+    expect run_at(other, "resume plan.json out").exit_code == if pending == "null" { 4 } else { 5 }
+    expect run_at(other, "settle out not-fired").exit_code == 2
+
+    if is_known { Peers.shots["s3"] = "passed" }
+    expect run_command(command).exit_code == exit_code
+    refused = run_at(other, "resume plan.json out")
+    expect refused.exit_code == 2 and refused.stderr.contains("belongs to")
+  })
+}
+
 // ## A model
 // The report is compared with what the bench saw, through any mix of results and interruptions.
 

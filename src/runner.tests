@@ -61,7 +61,7 @@ fn misfire(polarity: Str, shot: Str) -> List<Exchange> {
 }
 
 fn run_plan() -> Stop? {
-  var run = saved_run.create("run", two_discharges) catch e { panic("{e}") }
+  var run = saved_run.create("run", two_discharges, "http://gun:80") catch e { panic("{e}") }
   carry_on(edit run) catch e {
     match e {
       Stop(stop) => return stop
@@ -169,7 +169,7 @@ test "the engineer decides if the controller says that it both fired and cancele
   canceled = state("s1", "canceled")
   _ = against(armed("positive", "s1") + [fire("s1"), canceled, canceled, canceled], () => {
     expect run_plan() == :in_doubt(positive)
-    var run = saved_run.open("run") catch e { panic("{e}") }
+    var run = saved_run.open("run", "http://gun:80") catch e { panic("{e}") }
     expect settle_by_hand(edit run, none) fails NotTaken.did_fire
     expect settle_by_hand(edit run, :glitched) succeeds
   })

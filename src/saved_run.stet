@@ -1,7 +1,7 @@
 // A run's folder, which holds all that's needed to resume it.
 import io
 import json { Json }
-import ./gun { ShotId }
+import ./gun { Address, ShotId }
 import ./plan { Plan }
 import ./progress { Progress, Setting, Tally, Verdict, is_counted }
 
@@ -11,16 +11,24 @@ pub data Pending {
   is_acknowledged: Bool,  // The controller answered the fire command, and said that it fired.
 }
 
-pub data State { progress: Progress, pending: Pending? }
-  where pending is none or progress.next() is not none, "has a shot pending after the last one"
+pub data State {
+  progress: Progress,
+  pending: Pending?,
+  address: Address? = none,  // The run belongs to it. Until there's one, any address will do.
+} where pending is none or progress.next() is not none, "has a shot pending after the last one"
 
 State is Json { is_saved = true }
 
 pub data CannotOpen { reason: Text }
 
 // An open run keeps other processes from changing its folder. Its state changes only once that
-// change has been saved.
-pub type Run { folder: Path, lock: io.Lock, pub readonly state: State }
+// change has been saved. `address` is where this command sends its requests.
+pub type Run {
+  folder: Path,
+  lock: io.Lock,
+  pub readonly address: Address,
+  pub readonly state: State,
+}
 
 fn state_file(folder: Path) -> Path { "{folder}/run.json" }
 
@@ -30,7 +38,7 @@ fn lock_folder(folder: Path) -> io.Lock {
   }
 }
 
-pub fn create(folder: Path, plan: Plan) -> Run {
+pub fn create(folder: Path, plan: Plan, address: Address) -> Run {
   // A new run has this plan and no results.
   claim if succeeds {
     result.state.progress.plan == plan
@@ -45,10 +53,10 @@ pub fn create(folder: Path, plan: Plan) -> Run {
     fail CannotOpen { reason: "that folder already has a run. Resume it, or choose another folder" }
   }
 
-  Run { folder, lock, state }
+  Run { folder, lock, address, state }
 }
 
-pub fn open(folder: Path) -> Run {
+pub fn open(folder: Path, address: Address) -> Run {
   // The state is read under the lock, so no other command has changed it since.
   claim before load(_) { lock_folder(folder) returned _ }
   claim if succeeds {
@@ -56,7 +64,15 @@ pub fn open(folder: Path) -> Run {
   }
 
   lock = lock_folder(folder)
-  Run { folder, lock, state: load(folder) }
+  state = load(folder)
+  if state.address is some(own) and own != address {
+    fail CannotOpen {
+      reason: "this run belongs to the bench at {own}, but GUN_URL names {address}. "
+        + "If that's the same bench, say so with esd move",
+    }
+  }
+
+  Run { folder, lock, address, state }
 }
 
 // Reads the state as it was last saved, even while the run goes on.
@@ -74,7 +90,9 @@ spec fn Run.is_saved(self) -> Bool {
     and durable
 }
 
-fn Run.save(edit self, take state: State) {
+// The address goes in the same save as the shot, so no crash can leave a shot without its bench.
+fn Run.save(edit self, take changed: State) {
+  state = State { ..changed, address: @address }
   io.save(state_file(@folder), json.encode(state))
   @state = state
 }
@@ -106,5 +124,5 @@ pub fn Run.settle(edit self, verdict: Verdict?, by_hand: Bool = false) {
 
   var progress = copy @state.progress
   if verdict is some(seen) { progress.count(seen, by_hand) }
-  @save(State { progress, pending: none })
+  @save(State { ..@state, progress, pending: none })
 }

@@ -9,15 +9,16 @@ const small_plan = Plan {
   ],
 }
 
+const address: Address = "http://gun"
 const sent = Pending { shot: "s1", is_acknowledged: false }
 
 test "each change is saved" {
-  var run = create("run", small_plan)
+  var run = create("run", small_plan, address)
   run.set_pending(sent)
-  expect load("run") == State { progress: Progress.new(small_plan), pending: sent }
+  expect load("run") == State { progress: Progress.new(small_plan), pending: sent, address }
 
   run.settle(none)
-  expect load("run") == State { progress: Progress.new(small_plan), pending: none }
+  expect load("run") == State { progress: Progress.new(small_plan), pending: none, address }
 
   run.set_pending(sent)
   run.settle(:glitched)
@@ -25,20 +26,20 @@ test "each change is saved" {
 }
 
 test "a change that can't be saved isn't made" {
-  var run = create("run", small_plan)
+  var run = create("run", small_plan, address)
   run.set_pending(sent)
   Fs.free_bytes = 0
   expect run.settle(:passed) fails io.Error { reason: :full, .. }
-  expect run.state == State { progress: Progress.new(small_plan), pending: sent }
+  expect run.state == State { progress: Progress.new(small_plan), pending: sent, address }
 }
 
 test "a new run never replaces an earlier one" {
-  _ = create("run", small_plan)
-  expect create("run", small_plan) fails CannotOpen { .. }
+  _ = create("run", small_plan, address)
+  expect create("run", small_plan, address) fails CannotOpen { .. }
 }
 
 test "counts that the plan couldn't have led to are refused" {
-  var run = create("run", small_plan)
+  var run = create("run", small_plan, address)
   run.set_pending(sent)
   run.settle(:passed)
 
