@@ -22,8 +22,10 @@
 - A plan is refused if it repeats a pin, a level or a polarity, has an empty list or an unknown
   field, or has a pin name that's blank or unprintable.
 - `run` refuses a folder that already has a run, and `resume` refuses a plan that has changed.
-- A run that was saved with no address belongs to that of its next attempt to fire, or of its next
+- A run that was saved with no address belongs to that of its next attempt to fire, `move` or
   settled shot, whether I settle it or a resume reads it back.
+- `move` prints nothing. It's refused if GUN_URL is unset or invalid, or the folder has no run or is
+  in use. It ties a run to its address even if that hasn't tried to fire yet.
 - Only one command at a time may change a folder. `report` works at any time.
 - A refusal, or a confirmation of some other setting, stops the run at once.
 - A request has 10 s to be answered. Unless it's to fire, it's tried up to four times in a minute.

@@ -30,7 +30,7 @@ guess. Say what you saw with `esd settle FOLDER RESULT`, where RESULT is `passed
 
 | Exit code | Meaning |
 |-|-|
-| 0 | Every discharge in the plan passed, or `check` or `settle` succeeded |
+| 0 | Every discharge in the plan passed, or `check`, `settle` or `move` succeeded |
 | 1 | The plan is finished, with a glitch or a reset. From `report`, it may also be unfinished |
 | 2 | A problem with the command, the plan, the folder or the address. Nothing was fired |
 | 3 | Stopped because the device reset |
@@ -44,6 +44,9 @@ A run belongs to the address in GUN_URL from its first attempt to fire. Until th
 do. At another address, `resume` and `settle` send nothing, change nothing and exit with 2.
 Addresses are compared as written, less any query and final slash. A query may hold a key, so it's
 never saved or printed.
+
+If the controller's address changes, `esd move FOLDER` is your word that GUN_URL now names the same
+bench. It saves that address and sends no request. Counts and any pending shot stay as they were.
 
 **The runner knows a bench only by its address.** It can't tell if another bench takes over that
 address, or if two benches differ only in their queries.

@@ -37,6 +37,7 @@ claim never uses files except [
   files.read,
   saved_run.create,
   saved_run.open,
+  saved_run.move,
   Run.set_pending,
   Run.settle,
 ]
@@ -56,6 +57,7 @@ type Command =
   | report(folder: cli.File)  // print a run's report so far
   // a shot in doubt: passed, glitched, reset, not-fired
   | settle(folder: cli.File, result: Observed, Limits)
+  | move(folder: cli.File)  // say that the run's bench is now at GUN_URL
 
 table Observed | verdict: Verdict? {
   passed       | :passed
@@ -146,6 +148,12 @@ fn settle_shot(folder: cli.File, observed: Observed, limits: Limits) -> Exit {
     }
   }
 
+  :ok
+}
+
+fn move_run(folder: cli.File) -> Exit {
+  (_, address) = find_controller(Limits {})
+  saved_run.move(folder.path(), address)
   :ok
 }
 
@@ -244,6 +252,7 @@ fn perform(command: Command) -> Exit {
     :run(_, _, _) | :resume(_, _, _) => drive returned :ok
     :report(_) => show_report returned :ok
     :settle(_, _, _) => settle_shot returned :ok
+    :move(_) => move_run returned :ok
   }
 
   match command {
@@ -252,6 +261,7 @@ fn perform(command: Command) -> Exit {
     :resume(file, folder, limits) => resume_run(file, folder, limits)
     :report(folder) => show_report(folder)
     :settle(folder, observed, limits) => settle_shot(folder, observed, limits)
+    :move(folder) => move_run(folder)
   } catch failure {
     say(match failure {
       CannotStart(e) => e.message

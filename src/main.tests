@@ -724,7 +724,7 @@ table Ending | written: Str {
   both       | "/?next=/&key=hunter2?"
 }
 
-type Errand = drive | settle
+type Errand = drive | settle | move
 data Visit { errand: Errand, site: Site, ending: Ending, kill_after: Tenths?, restarts: Bool }
 type Visits = List<Visit> where 2 <= it.size <= 6
 
@@ -734,6 +734,7 @@ fn pay(visit: Visit, owner: Site?) -> Site? {
   command = match visit.errand {
     :drive => if saved is none { "run plan.json out" } else { "resume plan.json out" }
     :settle => "settle out passed"
+    :move => "move out"
   }
 
   address = visit.site.address()
@@ -750,6 +751,11 @@ fn pay(visit: Visit, owner: Site?) -> Site? {
     "hunter2"
   )
 
+  if visit.errand is :move {
+    expect calls.is_empty() and exit_code == if saved is none { 2 } else { 0 }
+    return if saved is none { none } else { visit.site }
+  }
+
   if owner is some(own) and own != visit.site {
     expect exit_code == 2 and calls.is_empty() and read_file("out/run.json") == saved
     expect process.stderr().contains("at {own.address()}, but GUN_URL names {address}. ")
@@ -761,7 +767,9 @@ fn pay(visit: Visit, owner: Site?) -> Site? {
   if calls.any(call => call.contains("/fire")) { visit.site } else { owner }
 }
 
-test "a run takes any address until it tries to fire, and then only that one" (visits: Visits) {
+test "a run takes any address until it tries to fire or is moved, and then only that one" (
+  visits: Visits,
+) {
   set_time_limit(300s)
   on_short_plan(() => {
     Peers.fire_reply_ms = 600
@@ -882,6 +890,95 @@ test "a run that was saved with no address takes that of its next shot, fired or
     expect run_command(command).exit_code == exit_code
     refused = run_at(other, "resume plan.json out")
     expect refused.exit_code == 2 and refused.stderr.contains("belongs to")
+  })
+}
+
+test "a run follows its controller to a new address only once it's moved" {
+  on_vbus(2, () => {
+    (former, current) = (peer_address("gun"), peer_address("other"))
+    stop_before_reading_a_glitch()
+    expect run_at(current, "resume plan.json out").exit_code == 2
+
+    (since, shown) = (checkpoint(), run_command("report out"))
+    expect run_at(current, "move out") == CommandResult {}
+    expect run_command("report out") == shown
+    expect run_at(former, "resume plan.json out").exit_code == 2
+    expect since.outgoing_calls("").is_empty()
+
+    resumed = run_at(current, "resume plan.json out")
+    expect resumed.exit_code == 1 and Peers.fired.size == 2
+    expect resumed.stdout.lines()[2] == "4000 V  positive  2 of 2       1         1      0"
+  })
+}
+
+test "a move needs a valid address, and gives it to a run that had none" {
+  scenarios.run(main, autostart: false, files: [("plan.json", vbus_plan(3))], () => {
+    write_old_run(two_counted, third_pending)
+    saved = read_file("out/run.json")
+    expect run_command("move out")
+      == CommandResult { exit_code: 2, stderr: "esd: GUN_URL isn't set\n" }
+    for address in ["gun", "ftp://gun", "http://me@gun", "http://gun/a/../b"] {
+      refused = run_at("{address}?key=hunter2", "move out")
+      expect refused.exit_code == 2 and refused.stdout == ""
+      expect refused.stderr.contains("GUN_URL") and not refused.stderr.contains("hunter2")
+    }
+
+    expect read_file("out/run.json") == saved
+    expect run_command("report out") == CommandResult { exit_code: 1, stdout: old_report }
+
+    expect run_at("http://gun", "move out") == CommandResult {}
+    expect run_command("report out") == CommandResult { exit_code: 1, stdout: old_report }
+    expect run_at("http://other", "resume plan.json out").stderr.contains("at http://gun, but")
+  })
+}
+
+test "a move needs a run that isn't in use" {
+  on_vbus(2, () => {
+    other = peer_address("other")
+    write_file("notes/a.txt", "")
+    for folder in ["notes", "out"] {
+      expect run_at(other, "move {folder}").exit_code == 2
+      expect read_file("{folder}/run.json") is none
+    }
+
+    process = start_driving("run plan.json out")
+    wait(1500ms)
+    expect run_at(other, "move out")
+      == CommandResult { exit_code: 2, stderr: "esd: another command is using that folder\n" }
+    expect process.wait_for_exit(1m) == 0
+    expect run_at(other, "resume plan.json out").exit_code == 2
+  })
+}
+
+test "whatever fails in a move, the run has one address and loses nothing" {
+  set_time_limit(300s)
+  on_vbus(2, () => {
+    (former, current) = (peer_address("gun"), peer_address("other"))
+    stop_before_reading_a_glitch()
+    (shown, saved) = (run_command("report out"), read_file("out/run.json"))
+    moved = simulate(() => run_at(current, "move out"))
+    expect run_command("report out") == shown
+
+    // A move that didn't succeed may not have been saved, or a later power cut may undo it.
+    left = read_file("out/run.json")
+    expect left == saved?.replace(former, current) or (left == saved and moved.exit_code != 0)
+    if moved.exit_code != 0 { expect run_at(current, "move out").exit_code == 0 }
+    expect run_at(former, "resume plan.json out").exit_code == 2
+    expect run_at(current, "resume plan.json out").exit_code == 1
+  })
+}
+
+test "a move during a settle loses neither one's change" {
+  set_time_limit(300s)
+  on_vbus(2, () => {
+    kill_while_firing()
+    Peers.restart()
+    other = peer_address("other")
+    commands: List<Text> = ["settle out glitched", "GUN_URL={other} move out"]
+    tries = simulate(only: [], () => tasks.map_index(2, i => run_command(commands[i])))
+    expect tries.any(tried => tried.exit_code == 0)
+    expect run_command("report out").stdout.contains("by hand") == (tries[0].exit_code == 0)
+    expect (run_command("resume plan.json out").exit_code == 2) == (tries[1].exit_code == 0)
   })
 }
 

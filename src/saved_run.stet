@@ -75,6 +75,12 @@ pub fn open(folder: Path, address: Address) -> Run {
   Run { folder, lock, address, state }
 }
 
+// Takes the engineer's word that the run's bench is now at this address.
+pub fn move(folder: Path, address: Address) {
+  var run = Run { folder, lock: lock_folder(folder), address, state: load(folder) }
+  run.save(run.state)
+}
+
 // Reads the state as it was last saved, even while the run goes on.
 pub fn load(folder: Path) -> State {
   json.decode_saved<State>(io.read(state_file(folder))) catch json.Error(e) {

@@ -47,6 +47,13 @@ assert len(gun.fired) == 3 and gun.armed is None
 stop_after(5, start("resume", plan, "first"), signal.SIGINT)
 assert gun.armed is None
 stop_after(8, start("resume", plan, "first"), signal.SIGKILL)
+
+# The controller comes back on another port, and the run follows it only once it's moved.
+moved = simulated_gun.make_server(gun, 0)
+threading.Thread(target=moved.serve_forever, daemon=True).start()
+os.environ["GUN_URL"] = f"http://127.0.0.1:{moved.server_port}/"
+assert finish(start("resume", plan, "first"), 2) == "" and len(gun.fired) == 8
+assert finish(start("move", "first"), 0) == ""
 report = finish(start("resume", plan, "first"), 1)
 
 assert [(s["pin"], s["volts"], s["polarity"]) for _, s in gun.fired] == (
@@ -67,6 +74,7 @@ pathlib.Path("large.json").write_text(json.dumps({"pins": pins}))
 assert len(finish(start("check", "large.json"), 0).splitlines()) == 5000
 assert finish(start("run", "large.json", "large"), 3).count("Pin P") == 5000
 assert len(gun.fired) == 14
+assert finish(start("move", "large"), 0) == ""
 
 # An abort disarms the gun even if standard error is full, as when it goes to a pager.
 reader, writer = os.pipe()
