@@ -8,9 +8,17 @@ pub const planned: List<Text> = [
   "D+ 2000 negative", "D+ 2000 negative", "D+ 2000 positive", "D+ 2000 positive",
 ]
 
+// What goes wrong with a fire command. By default it's lost on its way.
+pub data Mishap {
+  does_fire: Bool = false,
+  reply: FakeResponse = FakeResponse { status: 0 },
+  restarts: Bool = false,  // The controller restarts just afterward.
+}
+
 pub shared type Bench {
   pub expected: List<Text> = planned,
-  pub verdicts: Map<Int, Text> = Map(),  // by the discharge's number, from 1. The others pass.
+  pub verdicts: Map<Int, Text> = Map(),   // by the discharge's number, from 1. The others pass.
+  pub mishaps: Map<Int, Mishap> = Map(),  // by the arming's number, from 1
   pub fire_reply_ms: Int = 0,
   pub gives_results: Bool = true,
   pub retry_after: Int? = none,  // The next request gets a 429 that asks for this many seconds.
@@ -80,8 +88,14 @@ pub Bench is Peers {
       }
       ["POST", "shots", shot, "fire"] => {
         if @armed != shot { return refusal("not armed") }
-        @fire(shot)
-        FakeResponse { delay_ms: @fire_reply_ms }
+        mishap = copy @mishaps.get(@armings) else {
+          @fire(shot)
+          return FakeResponse { delay_ms: @fire_reply_ms }
+        }
+
+        if mishap.does_fire { @fire(shot) }
+        if mishap.restarts { @restart() }
+        mishap.reply
       }
       ["POST", "disarm"] => {
         @disarm()

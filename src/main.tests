@@ -6,7 +6,7 @@ import server/scenarios {
   start_command, wait, wait_for, move_clock, read_file, checkpoint, peer_address, run_command,
   set_peer, write_file,
 }
-import ./bench { Bench, planned }
+import ./bench { Bench, Mishap, planned }
 
 with scenarios
 with Peers = Bench {}
@@ -979,6 +979,35 @@ test "a move during a settle loses neither one's change" {
     expect tries.any(tried => tried.exit_code == 0)
     expect run_command("report out").stdout.contains("by hand") == (tries[0].exit_code == 0)
     expect (run_command("resume plan.json out").exit_code == 2) == (tries[1].exit_code == 0)
+  })
+}
+
+// ## Shots in doubt
+
+test "a shot that's settled as not fired leaves a mark on its row" {
+  on_vbus(1, () => {
+    Peers.expected = List.filled(2, "VBUS 4000 positive")  // The engineer's mistake adds one.
+    Peers.verdicts[1] = "reset"
+    Peers.mishaps[1] = Mishap { does_fire: true, restarts: true }
+    expect run_command("run plan.json out").exit_code == 5
+    expect run_command("settle out not-fired").exit_code == 0
+    expect run_command("report out") == CommandResult {
+      exit_code: 1,
+      stdout: """
+        Pin VBUS (maximum 4000 V): unfinished
+         level  polarity   fired  passed  glitched  reset
+        4000 V  positive  0 of 1       0         0      0  (1 settled as not fired)
+
+        """,
+    }
+
+    resumed = run_command("resume plan.json out")
+    expect resumed.exit_code == 0 and resumed.stdout == """
+      Pin VBUS (maximum 4000 V): passed
+       level  polarity   fired  passed  glitched  reset
+      4000 V  positive  1 of 1       1         0      0  (1 settled as not fired)
+
+      """
   })
 }
 
