@@ -1011,6 +1011,71 @@ test "a shot that's settled as not fired leaves a mark on its row" {
   })
 }
 
+// A lost fire command is either canceled, or forgotten and then settled with this word.
+type Loss = canceled | forgotten(Observed)
+type Losses = List<Loss> where it.size <= 6
+
+test "each shot that's settled by hand shows on its row, and no other does" (losses: Losses) {
+  set_time_limit(300s)
+  on_bench(() => {
+    write_file("plan.json", short_plan)
+    Peers.expected = short_planned
+    for at, loss in losses {
+      does_fire = loss is :forgotten(:passed | :glitched | :reset)
+      Peers.mishaps[at + 1] = Mishap { does_fire, restarts: loss is :forgotten(_) }
+    }
+
+    var entered = [0, 0], written_off = [0, 0]
+    for _ in 0..=losses.size {
+      if start_or_resume().exit_code == 5 {
+        :forgotten(word) = losses[Peers.armings - 1] else panic("only a forgotten shot is in doubt")
+        expect run_command("settle out {word.name.replace("_", "-")}").exit_code == 0
+        if word is :not_fired {
+          written_off[Peers.fired.size % 2] += 1
+        } else {
+          entered[(Peers.fired.size - 1) % 2] += 1
+        }
+      }
+
+      rows = run_command("report out").stdout.lines()
+      for row in 0..2 {
+        expect rows[2 + row].cut('(').1 == match (entered[row], written_off[row]) {
+          (0, 0) => none
+          (n, 0) => "{n} entered by hand)"
+          (0, m) => "{m} settled as not fired)"
+          (n, m) => "{n} entered by hand, {m} settled as not fired)"
+        }
+      }
+    }
+
+    expect Peers.fired == short_planned
+  })
+}
+
+test "whatever fails while a shot is settled as not fired, or afterward, it's marked once" {
+  set_time_limit(300s)
+  on_vbus(1, () => {
+    Peers.mishaps[1] = Mishap { restarts: true }
+    expect run_command("run plan.json out").exit_code == 5
+    simulate(
+      () => for command in ["settle out not-fired", "resume plan.json out"] {
+        _ = run_command(command)
+      }
+    )
+
+    // A settle that didn't succeed may or may not have been saved. If not, the run asks again.
+    var resumed = run_command("resume plan.json out")
+    if resumed.exit_code == 5 {
+      expect run_command("settle out not-fired").exit_code == 0
+      resumed = run_command("resume plan.json out")
+    }
+
+    expect resumed.exit_code == 0 and Peers.fired.size == 1
+    expect resumed.stdout.lines()[2]
+      == "4000 V  positive  1 of 1       1         0      0  (1 settled as not fired)"
+  })
+}
+
 // ## A model
 // The report is compared with what the bench saw, through any mix of results and interruptions.
 
