@@ -4,8 +4,6 @@
 - **Does a refusal to fire show that the shot didn't fire?** We ask the controller anyway. If it has
   restarted, the shot is in doubt, the refusal isn't shown, and `settle` takes any result. Trusting
   the refusal would spare that question, but miscount if a proxy ever sent the command twice.
-- **Should the report show shots that were settled as not fired?** Today it doesn't, though an audit
-  may want every decision that was made by hand.
 
 ## Rules that must always hold
 1. Two discharges are never less than a second apart, even across retries and resumes.
@@ -17,6 +15,7 @@
 6. Nothing more is fired after the device resets or I abort, until I resume.
 7. The report shows what happened. It never calls a pin passed unless all its discharges passed.
 8. Once a run belongs to an address, it sends nothing to any other until I move it.
+9. Every shot that I settle by hand shows in the report.
 
 ## Other rules
 - A plan is refused if it repeats a pin, a level or a polarity, has an empty list or an unknown
@@ -40,7 +39,8 @@
 - `settle` asks the controller first, and is refused if that knows the answer. Once the run has
   saved the controller's word that a shot fired, it can't be settled as not fired. If the controller
   then calls it canceled, it's in doubt.
-- A shot that's settled as not fired is tried again.
+- A shot that's settled as not fired is tried again. Its mark changes no count, outcome or exit code.
+  A shot that the controller itself calls canceled gets no mark.
 - A command waits a second before its first request, so that the request limit also holds from one
   command to the next. A 429 from the controller makes it wait longer.
 - The report goes to standard output, and a line for each shot to standard error. That line comes

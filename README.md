@@ -26,7 +26,8 @@ limit, and a reset would stop only one of them.
 
 If the controller restarts and forgets a shot before its result is saved, the run stops and doesn't
 guess. Say what you saw with `esd settle FOLDER RESULT`, where RESULT is `passed`, `glitched`,
-`reset` or `not-fired`, and then resume. The report marks a result that was entered by hand.
+`reset` or `not-fired`, and then resume. The report marks each of these on its row, as in
+`(1 entered by hand, 2 settled as not fired)`.
 
 | Exit code | Meaning |
 |-|-|

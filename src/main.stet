@@ -29,6 +29,7 @@ claim before runner.carry_on(_) { runner.carry_on never called }
 
 // The runner's claims cover every change to the counts too.
 claim never uses progress.Progress.count except [Run.settle]
+claim never uses progress.Progress.mark_not_fired except [Run.settle]
 claim never uses Run.settle except [runner.settle_pending, runner.settle_by_hand]
 claim never uses runner.settle_by_hand except [settle_shot]
 claim never uses Run.set_pending except [runner.attempt]

@@ -16,7 +16,13 @@ pub type Verdict = passed | glitched | reset
 
 // The verdicts of the discharges at one setting. `by_hand` says how many of them came from the
 // engineer, and not from the controller.
-pub data Tally { passed: Size = 0, glitched: Size = 0, reset: Size = 0, by_hand: Size = 0 }
+pub data Tally {
+  passed: Size = 0,
+  glitched: Size = 0,
+  reset: Size = 0,
+  by_hand: Size = 0,
+  not_fired: Size = 0,  // shots that the engineer settled as not fired, which aren't discharges
+}
 
 pub fn Tally.fired(self) -> Int { @passed + @glitched + @reset }
 
@@ -132,7 +138,7 @@ fn next_polarity(tallies: Map<Setting, Tally>, pin: Pin, volts: Volts) -> Polari
 }
 
 // The verdict has been added to the setting that was due, and no other count has changed. With no
-// verdict, nothing has.
+// verdict, nothing has, except that the engineer's word is marked there.
 pub spec fn is_counted(
   before: Progress,
   after: Progress,
@@ -143,14 +149,16 @@ pub spec fn is_counted(
     was = before.tally(setting)
     now = after.tally(setting)
     added = if verdict is not none and before.next() == setting { 1 } else { 0 }
+    marked = if verdict is none and by_hand and before.next() == setting { 1 } else { 0 }
     now.passed == was.passed + (if verdict == :passed { added } else { 0 })
       and now.glitched == was.glitched + (if verdict == :glitched { added } else { 0 })
       and now.reset == was.reset + (if verdict == :reset { added } else { 0 })
       and now.by_hand == was.by_hand + (if by_hand { added } else { 0 })
+      and now.not_fired == was.not_fired + marked
   }
 }
 
-// No result that had been counted has been lost or changed.
+// No result or mark that had been counted has been lost or changed.
 pub spec fn keeps_results(before: Progress, after: Progress) -> Bool {
   every setting: Setting {
     was = before.tally(setting)
@@ -159,6 +167,7 @@ pub spec fn keeps_results(before: Progress, after: Progress) -> Bool {
       and now.glitched >= was.glitched
       and now.reset >= was.reset
       and now.by_hand >= was.by_hand
+      and now.not_fired >= was.not_fired
   }
 }
 
@@ -194,6 +203,16 @@ pub fn Progress.count(edit self, verdict: Verdict, by_hand: Bool = false) {
   } by {
     stays_in_order(old @tallies, @tallies, due, pin, volts)
   }
+}
+
+// Records the engineer's word that a shot for the discharge that's due didn't fire.
+pub fn Progress.mark_not_fired(edit self) {
+  require @next() is not none
+  claim @plan == old @plan
+  claim is_counted(old self, self, none, by_hand: true)
+
+  due = @next() else panic("a discharge is due")
+  @tallies.get_or_insert(due, Tally {}).not_fired += 1
 }
 
 // Counting the discharge that was due keeps each level to its plan.

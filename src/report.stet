@@ -85,7 +85,11 @@ fn for_pin(progress: Progress, pin: Pin) -> Text {
         "{tally.glitched}",
         "{tally.reset}",
       ]
-      if tally.by_hand > 0 { row.push("({tally.by_hand} entered by hand)") }
+
+      var marks = List<Text>()
+      if tally.by_hand > 0 { marks.push("{tally.by_hand} entered by hand") }
+      if tally.not_fired > 0 { marks.push("{tally.not_fired} settled as not fired") }
+      if not marks.is_empty() { row.push("({marks.join(", ")})") }
       rows.push(row)
     }
   }

@@ -45,6 +45,20 @@ test "a row says how many of its results were entered by hand" {
   expect rows[3] == "500 V  positive  1 of 2       1         0      0"
 }
 
+test "a row says how many of its shots were settled as not fired" {
+  var progress = after([])
+  for _ in 0..2 { progress.mark_not_fired() }
+  progress.count(:passed, by_hand: true)
+  progress.mark_not_fired()
+  expect for_every_pin(progress).starts_with("""
+    Pin A (maximum 8000 V): unfinished
+    level  polarity   fired  passed  glitched  reset
+    500 V  negative  1 of 2       1         0      0  (1 entered by hand, 2 settled as not fired)
+    500 V  positive  0 of 2       0         0      0  (1 settled as not fired)
+
+    """)
+}
+
 test "the device passes only if every pin does" {
   seven = List.filled(7, Verdict.passed)
   expect all_passed(after(seven + [:passed]))

@@ -112,7 +112,8 @@ pub fn Run.set_pending(edit self, pending: Pending) {
   @save(State { ..@state, pending })
 }
 
-// Counts the pending shot, or with no verdict, forgets it because it never fired.
+// Counts the pending shot. With no verdict it never fired, which leaves a mark only if it's by
+// hand.
 pub fn Run.settle(edit self, verdict: Verdict?, by_hand: Bool = false) {
   require @state.pending is not none
   claim @state.progress.plan == old @state.progress.plan
@@ -129,6 +130,11 @@ pub fn Run.settle(edit self, verdict: Verdict?, by_hand: Bool = false) {
   claim if fails { identical(@state, old @state) }
 
   var progress = copy @state.progress
-  if verdict is some(seen) { progress.count(seen, by_hand) }
+  if verdict is some(seen) {
+    progress.count(seen, by_hand)
+  } else if by_hand {
+    progress.mark_not_fired()
+  }
+
   @save(State { ..@state, progress, pending: none })
 }
