@@ -31,7 +31,7 @@ pub shared type Bench {
   pub did_last_shot_fire: Bool = false,  // An engineer sees this, even if the controller forgets.
 }
 
-fn refusal(reason: Str) -> FakeResponse {
+pub fn refusal(reason: Str) -> FakeResponse {
   FakeResponse { status: 409, body: "\{\"error\":\"{reason}\"\}" }
 }
 

@@ -6,7 +6,7 @@ import server/scenarios {
   start_command, wait, wait_for, move_clock, read_file, checkpoint, peer_address, run_command,
   set_peer, write_file,
 }
-import ./bench { Bench, Mishap, planned }
+import ./bench { Bench, Mishap, planned, refusal }
 
 with scenarios
 with Peers = Bench {}
@@ -1073,6 +1073,21 @@ test "whatever fails while a shot is settled as not fired, or afterward, it's ma
     expect resumed.exit_code == 0 and Peers.fired.size == 1
     expect resumed.stdout.lines()[2]
       == "4000 V  positive  1 of 1       1         0      0  (1 settled as not fired)"
+  })
+}
+
+test "a refusal to fire is told of, though the shot is in doubt" {
+  on_vbus(1, () => {
+    Peers.mishaps[1] = Mishap { reply: refusal("interlock open"), restarts: true }
+    run = run_command("run plan.json out")
+    expect run.exit_code == 5
+      and run.stderr.lines() == [
+        "esd: the controller refused to fire: interlock open (status 409)",
+        "esd: the controller can't say what became of the shot on VBUS at 4000 V positive. "
+          + "Settle it, and then resume",
+      ]
+
+    expect run_command("settle out passed").exit_code == 0
   })
 }
 
