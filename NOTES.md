@@ -1,9 +1,9 @@
 # Notes
 
 ## Open questions
-- **Does a refusal to fire show that the shot didn't fire?** We ask the controller anyway. If it has
-  restarted, the shot is in doubt, the refusal isn't shown, and `settle` takes any result. Trusting
-  the refusal would spare that question, but miscount if a proxy ever sent the command twice.
+- **Should a later command repeat a refusal to fire?** Only the command that got it tells of it, so
+  a kill just then loses it, and whoever settles the shot the next day may not have seen it. It
+  could be saved with the pending shot.
 
 ## Rules that must always hold
 1. Two discharges are never less than a second apart, even across retries and resumes.
@@ -26,7 +26,12 @@
 - `move` prints nothing. It's refused if GUN_URL is unset or invalid, or the folder has no run or is
   in use. It ties a run to its address even if that hasn't tried to fire yet.
 - Only one command at a time may change a folder. `report` works at any time.
-- A refusal, or a confirmation of some other setting, stops the run at once.
+- A refusal other than a 429, or a confirmation of some other setting, stops the run at once.
+- A refusal to fire doesn't show that the shot didn't fire, so the controller is asked first. If it
+  says that the shot fired, that's counted and the run goes on. If it can't say, the shot is in
+  doubt, and `settle` takes my word.
+- The command that gets a refusal to fire, even a 429, tells me of it on standard error with its
+  reason, whatever follows.
 - A request has 10 s to be answered. Unless it's to fire, it's tried up to four times in a minute.
 - A fire command is never sent again. If it's lost and the gun didn't fire, that discharge starts
   again from its level, and the run stops after three such misfires in a row.

@@ -29,7 +29,8 @@ pub port Gun {
   arm(setting: Setting) within forever -> armed(ShotId) | failed(Text)
 
   // Only `fired` is certain. After the others, the controller has to be asked what happened.
-  fire(shot: ShotId) within forever -> fired | refused(Text) | unclear(Text)
+  // `busy` is a refusal that's worth another try.
+  fire(shot: ShotId) within forever -> fired | refused(Text) | busy(Text) | unclear(Text)
   disarm() within forever -> disarmed | failed(Text)
 
   // Whether a request to arm went unanswered. It could still be carried out, even after a disarm.
@@ -112,7 +113,8 @@ pub Controller is Gun {
     answer = @api.send("/shots/{shot}/fire", web.Request { method: "POST", effect: :once })
     match answer.status() {
       some(200) => :fired
-      some(status) if 400 <= status < 500 and status != 429 => :refused(describe(answer))
+      some(429) => :busy(describe(answer))
+      some(status) if 400 <= status < 500 => :refused(describe(answer))
       else => :unclear(describe(answer))
     }
   }

@@ -47,7 +47,7 @@ test "a 429 holds back the next request, even after a fire command" {
     Exchange { request: "POST /disarm" },
   ]
   heard = against(script, () => {
-    expect Gun.fire("s1") is :unclear(_)
+    expect Gun.fire("s1") is :busy(_)
     expect Gun.disarm() is :disarmed
   })
 
@@ -102,8 +102,11 @@ test "a shot's id can't name another path" {
 }
 
 test "a fire command is never sent again" {
-  script = [Exchange { request: "POST /shots/s1/fire", status: each(0, 202, 429, 500, 503) }]
-  _ = against(script, () => { expect Gun.fire("s1") is :unclear(_) })
+  status = each(0, 202, 429, 500, 503)
+  _ = against([Exchange { request: "POST /shots/s1/fire", status }], () => {
+    answer = Gun.fire("s1")
+    expect if status == 429 { answer is :busy(_) } else { answer is :unclear(_) }
+  })
 }
 
 test "only a 404 means that a shot is unknown" {

@@ -25,7 +25,7 @@ claim never uses runner.attempt except [runner.carry_on]
 
 // A command carries on only once, so only a new command goes on after a reset.
 claim never uses runner.carry_on except [drive]
-claim before runner.carry_on(_) { runner.carry_on never called }
+claim before runner.carry_on(_, _) { runner.carry_on never called }
 
 // The runner's claims cover every change to the counts too.
 claim never uses progress.Progress.count except [Run.settle]
@@ -44,7 +44,7 @@ claim never uses files except [
 ]
 
 // The maximums and counts that the runner keeps to are those in the plan's file, even on a resume.
-claim before runner.carry_on(run) {
+claim before runner.carry_on(run, _) {
   last plan.parse(_) returned given and run.state.progress.plan == given
 }
 
@@ -199,8 +199,12 @@ fn drive(edit run: Run) -> Exit {
   claim last print_report(printed) returned _ and identical(printed, run.state)
 
   gun.wait_out_last_command()
-  (exit, why_stopped) = fire_the_rest(edit run)
+  var refusal: Text? = none
+  (exit, why_stopped) = fire_the_rest(edit run, edit refusal)
   doubt = try_to_disarm()
+
+  // The refusal may itself be why the run stopped, and is only told once.
+  if refusal is some(said) and not (why_stopped else "").starts_with(said) { say(said) }
   if why_stopped is some(message) { say(message) }
   if doubt is some(reason) { say("the gun may still be armed, since {reason}") }
   print_report(run.state)
@@ -219,8 +223,8 @@ fn try_to_disarm() -> Str? {
 }
 
 // If the run stops before its end, this also returns what to tell the engineer.
-fn fire_the_rest(edit run: Run) -> (Exit, Text?) {
-  runner.carry_on(edit run) catch failure {
+fn fire_the_rest(edit run: Run, edit refusal: Text?) -> (Exit, Text?) {
+  runner.carry_on(edit run, edit refusal) catch failure {
     (exit, message) = match failure {
       Stop(:device_reset(setting)) => explain(:device_reset(setting))
       _ if tasks.is_canceled() => explain(:interrupted)  // An abort makes calls and saves fail.

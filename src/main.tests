@@ -1133,6 +1133,21 @@ test "whatever follows a refusal to fire, it's told of once, and not before the 
   })
 }
 
+test "a shot in doubt isn't given an earlier shot's refusal" {
+  on_vbus(2, () => {
+    Peers.mishaps[1] = Mishap { does_fire: true, reply: refusal("not armed") }
+    Peers.mishaps[2] = Mishap { does_fire: true, restarts: true }
+    run = run_command("run plan.json out")
+    expect run.exit_code == 5
+    expect run.stderr.lines() == [
+      "VBUS at 4000 V positive, discharge 1: passed",
+      "VBUS at 4000 V positive: the controller refused to fire: not armed (status 409)",
+      "esd: the controller can't say what became of the shot on VBUS at 4000 V positive. "
+        + "Settle it, and then resume",
+    ]
+  })
+}
+
 // ## A model
 // The report is compared with what the bench saw, through any mix of results and interruptions.
 

@@ -21,7 +21,9 @@ pub type Stop =
 shared port Pace = rate_limit.Limiter
 
 // Settles any shot that an earlier process left pending, and fires the discharges that are left.
-pub fn carry_on(edit run: Run) fails Stop | io.Error {
+// If it stops on a shot that the controller refused to fire, `refusal` says so. The caller prints
+// that once it has disarmed the gun.
+pub fn carry_on(edit run: Run, edit refusal: Text?) fails Stop | io.Error {
   // The gun is never set or armed above a pin's maximum.
   claim before Gun.set_level(setting) { is_safe((old run).state.progress.plan, setting) }
   claim before Gun.arm(setting) { is_safe((old run).state.progress.plan, setting) }
@@ -46,7 +48,12 @@ pub fn carry_on(edit run: Run) fails Stop | io.Error {
       invariant keeps_results((old run).state.progress, run.state.progress)
       invariant hides_no_fault(run.state.progress)
 
-      if attempt(edit run, setting) is some(reason) {
+      misfire = attempt(edit run, setting, edit refusal)
+
+      // That shot is settled, and its refusal mustn't be taken for a later one's.
+      if refusal.take() is some(said) { Log.line(system.unquoted_line("{setting}: {said}")) }
+
+      if misfire is some(reason) {
         misfires += 1
         if misfires == max_misfires {
           fail Stop.controller("the gun didn't fire in {max_misfires} tries: {reason}")
@@ -65,7 +72,7 @@ spec fn hides_no_fault(progress: Progress) -> Bool {
 }
 
 // Tries the discharge that's due. If it certainly didn't fire and may be tried again, returns why.
-fn attempt(edit run: Run, setting: Setting) -> Text? {
+fn attempt(edit run: Run, setting: Setting, edit refusal: Text?) -> Text? {
   proved require run.state.progress.next() == setting and run.state.pending is none
 
   // No pin or level is fired at before those that come earlier in the plan are finished.
@@ -129,6 +136,7 @@ fn attempt(edit run: Run, setting: Setting) -> Text? {
   // With the shot's id on disk, a later run can always ask whether it fired.
   run.set_pending(Pending { shot, is_acknowledged: false })
   answer = Gun.fire(shot)
+  if answer is :refused(reason) | :busy(reason) { refusal = describe_refusal(reason) }
 
   // An abort waits for this, since the controller may be switched off before the resume.
   verdict = as_cleanup(() => {
@@ -139,11 +147,13 @@ fn attempt(edit run: Run, setting: Setting) -> Text? {
   if verdict is not none { return none }
 
   match answer {
-    :refused(reason) => fail Stop.controller("the controller refused to fire: {reason}")
-    :unclear(reason) => reason
+    :refused(reason) => fail Stop.controller(describe_refusal(reason))
+    :busy(reason) | :unclear(reason) => reason
     :fired | :timed_out | :canceled | :malformed => fail Stop.interrupted
   }
 }
+
+fn describe_refusal(reason: Str) -> Text { "the controller refused to fire: {reason}" }
 
 fn confirm_level(setting: Setting) {
   match Gun.set_level(setting) {

@@ -62,7 +62,8 @@ fn misfire(polarity: Str, shot: Str) -> List<Exchange> {
 
 fn run_plan() -> Stop? {
   var run = saved_run.create("run", two_discharges, "http://gun:80") catch e { panic("{e}") }
-  carry_on(edit run) catch e {
+  var refusal: Text? = none
+  carry_on(edit run, edit refusal) catch e {
     match e {
       Stop(stop) => return stop
       io.Error(reason) => panic("{reason}")
