@@ -25,6 +25,7 @@
   settled shot, whether I settle it or a resume reads it back.
 - `move` prints nothing. It's refused if GUN_URL is unset or invalid, or the folder has no run or is
   in use. It ties a run to its address even if that hasn't tried to fire yet.
+- If the controller's reason quotes GUN_URL's query, that's printed as `...`.
 - Only one command at a time may change a folder. `report` works at any time.
 - A refusal other than a 429, or a confirmation of some other setting, stops the run at once.
 - A refusal to fire doesn't show that the shot didn't fire, so the controller is asked first. If it

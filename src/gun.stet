@@ -87,7 +87,7 @@ pub Controller is Gun {
     }
 
     call = web.Request { method: "PUT", body: :json(json.encode(setting)) }
-    :now_at(parse<Setting>(@api.send("/level", call)) catch e { return :failed(e.reason) })
+    :now_at(@parse<Setting>(@api.send("/level", call)) catch e { return :failed(e.reason) })
   }
 
   // A repeat can't add a discharge, since a shot whose id was lost is never fired.
@@ -101,7 +101,7 @@ pub Controller is Gun {
     call = web.Request { method: "POST", body: :json(json.encode(setting)), effect: :repeatable }
     answer = @api.send("/arm", call)
     if not is_over(answer) { Arms.note_unanswered() }
-    armed = parse<Armed>(answer) catch e { return :failed(e.reason) }
+    armed = @parse<Armed>(answer) catch e { return :failed(e.reason) }
     :armed(armed.shot)
   }
 
@@ -113,9 +113,9 @@ pub Controller is Gun {
     answer = @api.send("/shots/{shot}/fire", web.Request { method: "POST", effect: :once })
     match answer.status() {
       some(200) => :fired
-      some(429) => :busy(describe(answer))
-      some(status) if 400 <= status < 500 => :refused(describe(answer))
-      else => :unclear(describe(answer))
+      some(429) => :busy(@describe(answer))
+      some(status) if 400 <= status < 500 => :refused(@describe(answer))
+      else => :unclear(@describe(answer))
     }
   }
 
@@ -123,7 +123,7 @@ pub Controller is Gun {
     claim last web.Client.send returned reply and (result is :disarmed) == (reply.status() == 200)
 
     answer = @api.send("/disarm", web.Request { method: "POST", effect: :repeatable })
-    if answer.status() == 200 { :disarmed } else { :failed(describe(answer)) }
+    if answer.status() == 200 { :disarmed } else { :failed(@describe(answer)) }
   }
 
   fn may_arm_late(self) -> Bool { Arms.has_unanswered() }
@@ -140,7 +140,7 @@ pub Controller is Gun {
 
     answer = @api.send("/shots/{shot}", web.Request {})
     if answer.status() == 404 { return :unknown }
-    found = parse<Shot>(answer) catch e { return :failed(e.reason) }
+    found = @parse<Shot>(answer) catch e { return :failed(e.reason) }
     :state(found.state)
   }
 }
@@ -153,14 +153,17 @@ fn is_over(answer: web.SendResult) -> Bool {
 
 data Unusable { reason: Text }
 
-fn parse<T: Json + Owned>(answer: web.SendResult) -> T {
-  :response(response) = answer else fail Unusable { reason: describe(answer) }
-  if response.status != 200 { fail Unusable { reason: describe(answer) } }
+fn Controller.parse<T: Json + Owned>(self, answer: web.SendResult) -> T {
+  :response(response) = answer else fail Unusable { reason: @describe(answer) }
+  if response.status != 200 { fail Unusable { reason: @describe(answer) } }
   json.decode<T>(response.body) catch e { fail Unusable { reason: "its answer isn't valid: {e}" } }
 }
 
-fn describe(answer: web.SendResult) -> Text {
+fn Controller.describe(self, answer: web.SendResult) -> Text {
   :response(response) = answer else return answer.describe()
   refusal = json.decode<Refusal>(response.body) catch _ { return "status {response.status}" }
-  "{refusal.error} (status {response.status})"
+
+  // The controller may quote the request, whose query may hold a key.
+  reason = refusal.error.replace(@api.site.own_query(), "...")
+  "{reason} (status {response.status})"
 }

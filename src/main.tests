@@ -819,6 +819,15 @@ test "a query is sent to the controller, and nowhere else" {
   })
 }
 
+test "a query isn't printed even if the controller quotes it" {
+  on_vbus(1, () => {
+    (path, body) = (each("/level", "/arm", "/shots"), `{"error":"denied: /?key=hunter2"}`)
+    set_peer_behavior("gun", Behavior { path, response: :status(403), body })
+    run = run_at("{peer_address("gun")}?key=hunter2", "run plan.json out")
+    expect run.stderr.contains("denied: /?... (status 403)") and not run.stderr.contains("hunter2")
+  })
+}
+
 test "a redirect to another address isn't followed" {
   on_vbus(1, () => {
     since = checkpoint()
