@@ -27,7 +27,8 @@ limit, and a reset would stop only one of them.
 If the controller restarts and forgets a shot before its result is saved, the run stops and doesn't
 guess. Say what you saw with `esd settle FOLDER RESULT`, where RESULT is `passed`, `glitched`,
 `reset` or `not-fired`, and then resume. The report marks each of these on its row, as in
-`(1 entered by hand, 2 settled as not fired)`.
+`(1 entered by hand, 2 settled as not fired)`. If the controller had refused to fire the shot, the
+command that got the refusal says so, with its reason.
 
 | Exit code | Meaning |
 |-|-|
@@ -50,7 +51,9 @@ If the controller's address changes, `esd move FOLDER` is your word that GUN_URL
 bench. It saves that address and sends no request. Counts and any pending shot stay as they were.
 
 **The runner knows a bench only by its address.** It can't tell if another bench takes over that
-address, or if two benches differ only in their queries.
+address, or if two benches differ only in their queries. A run that an earlier version saved has no
+address until it next tries to fire, settles a shot or is moved, so check GUN_URL before you
+resume it.
 
 ## The plan
 
@@ -100,8 +103,15 @@ and assume that it isn't aborted and that its output can be written.
   each arming, it prints nothing of its own until it has fired or asked to disarm.
 - Only the code for the gun's operations, which these rules are about, can reach the network.
 
+**Proved, of the bench**
+- A command sends a request only for a run that it has just started, that has no address yet, or
+  whose saved address is the one that it read from GUN_URL. Reading GUN_URL is only tested.
+- That address is saved with each shot before it's fired, and with each shot that's settled. Neither
+  save replaces one address with another.
+- `move` changes nothing but the address, and sends no request.
+
 **Proved, of counting**
-- A new run starts with no results, and a resume loses none of those that it loaded.
+- A new run starts with no results, and a resume loses no result or mark that it loaded.
 - The runner goes on from a shot only once it has counted it and saved that, or the controller says
   that it was canceled. If the run stops before then, the shot stays pending.
 - A shot is counted with the result that the controller read back for it, on the setting that it
@@ -111,7 +121,8 @@ and assume that it isn't aborted and that its output can be written.
 - The counts never exceed the plan or break its order of polarities, and a run only finishes when
   each polarity has exactly its count.
 - `settle` counts the pending shot and no other, with the result that you gave, as entered by hand.
-  `not-fired` counts nothing, and nor does a `settle` that's refused.
+  `not-fired` adds one mark to that shot's setting and counts nothing. A `settle` that's refused
+  changes nothing, and a shot that the controller settles gets no mark.
 - `settle` takes your word just when the controller says that it doesn't know the shot, or calls it
   canceled when it's saved as having fired. It never takes `not-fired` for a shot that's saved so.
 
@@ -130,8 +141,11 @@ and assume that it isn't aborted and that its output can be written.
 - All that happens after an abort, and when two commands run at once.
 - That the gun really ends up disarmed or you're warned, and that you're told of a reset before a
   resume goes on from it.
+- That you're told of each refusal to fire, with its reason.
+- How addresses are compared, that a query is never saved or printed, that no redirect is followed,
+  and that a run which was saved without an address still opens.
 - The HTTP requests' paths, bodies, retries and rate, including from one command to the next, and
   that a saved run reads back as it was.
 - The report's text, including its marks. It's compared with what a fake gun saw, through generated
-  glitches, resets, signals and controller restarts.
+  glitches, resets, signals, controller restarts and settled shots.
 - Which of the exit codes 2 to 5 a stop gives.

@@ -48,6 +48,26 @@ claim before runner.carry_on(run, _) {
   last plan.parse(_) returned given and run.state.progress.plan == given
 }
 
+// A request is only sent for a run that belongs to GUN_URL's address, or doesn't have one yet.
+claim never uses gun.controller_at except [find_controller]
+
+claim before web.Client.send(_, _, _) {
+  (saved_run.create returned _ or saved_run.load returned _)
+    and every saved_run.load(_) returned state {
+      if state.address is some(own) { is_at_gun_url(own) }
+    }
+}
+
+// That's the address that's saved with a shot, or by a move.
+claim before runner.carry_on(run, _) { is_at_gun_url(run.address) }
+claim before runner.settle_by_hand(run, _) { is_at_gun_url(run.address) }
+claim before saved_run.move(_, address) { is_at_gun_url(address) }
+claim never uses saved_run.move except [move_run]
+
+spec fn is_at_gun_url(address: gun.Address) -> Bool {
+  last find_controller(_) returned (_, here) and address == here
+}
+
 // Runs a contact discharge test plan on the gun whose controller is at GUN_URL.
 data Options { command: Command }
 
@@ -153,6 +173,9 @@ fn settle_shot(folder: cli.File, observed: Observed, limits: Limits) -> Exit {
 }
 
 fn move_run(folder: cli.File) -> Exit {
+  claim never uses network
+  claim (succeeds and result is :ok) == saved_run.move returned _
+
   (_, address) = find_controller(Limits {})
   saved_run.move(folder.path(), address)
   :ok
@@ -252,6 +275,7 @@ fn explain(stop: Stop) -> (Exit, Text) {
 }
 
 fn perform(command: Command) -> Exit {
+  claim if command is not :move(_) { move_run never called }
   claim (result is :ok) == match command {
     :check(_) => check_plan returned :ok
     :run(_, _, _) | :resume(_, _, _) => drive returned :ok

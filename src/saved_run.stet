@@ -29,6 +29,7 @@ pub type Run {
   pub readonly address: Address,
   pub readonly state: State,
 }
+  claim @state.address is none or @state.address == @address
 
 fn state_file(folder: Path) -> Path { "{folder}/run.json" }
 
@@ -77,7 +78,18 @@ pub fn open(folder: Path, address: Address) -> Run {
 
 // Takes the engineer's word that the run's bench is now at this address.
 pub fn move(folder: Path, address: Address) {
-  var run = Run { folder, lock: lock_folder(folder), address, state: load(folder) }
+  // Only the address changes.
+  claim before load(_) { lock_folder(folder) returned _ }
+  claim before io.save(path, contents, _) {
+    last load(folder) returned state
+      and path == state_file(folder)
+      and json.spells(contents, State { ..state, address })
+  }
+
+  claim if succeeds { io.save returned _ }
+
+  lock = lock_folder(folder)
+  var run = Run { folder, lock, address, state: State { ..load(folder), address } }
   run.save(run.state)
 }
 
@@ -88,11 +100,12 @@ pub fn load(folder: Path) -> State {
   }
 }
 
-// The last file to be saved was the run's, with this state in it.
+// The last file to be saved was the run's, with this state and this command's address in it.
 spec fn Run.is_saved(self) -> Bool {
   last io.save(path, contents, durable) returned _
     and path == state_file(@folder)
     and json.spells(contents, @state)
+    and @state.address == @address
     and durable
 }
 
@@ -104,7 +117,7 @@ fn Run.save(edit self, take changed: State) {
 }
 
 pub fn Run.set_pending(edit self, pending: Pending) {
-  claim identical(@state.progress, old @state.progress)
+  claim identical(@state.progress, old @state.progress) and @address == old @address
   claim if succeeds { @state.pending == pending and @is_saved() }
   claim if fails { identical(@state, old @state) }
 
@@ -116,7 +129,7 @@ pub fn Run.set_pending(edit self, pending: Pending) {
 // hand.
 pub fn Run.settle(edit self, verdict: Verdict?, by_hand: Bool = false) {
   require @state.pending is not none
-  claim @state.progress.plan == old @state.progress.plan
+  claim @state.progress.plan == old @state.progress.plan and @address == old @address
   claim if succeeds { @state.pending is none and @is_saved() }
   claim if succeeds and (old @state.progress).next() is some(due) {
     @state.progress.tally(due).fired()
