@@ -27,10 +27,9 @@
   in use. It ties a run to its address even if that hasn't tried to fire yet.
 - If the controller's reason quotes GUN_URL's query, that's printed as `...`.
 - Only one command at a time may change a folder. `report` works at any time.
-- A refusal other than a 429, or a confirmation of some other setting, stops the run at once.
-- A refusal to fire doesn't show that the shot didn't fire, so the controller is asked first. If it
-  says that the shot fired, that's counted and the run goes on. If it can't say, the shot is in
-  doubt, and `settle` takes my word.
+- A refusal other than a 429, or a confirmation of some other setting, stops the run at once. But
+  after a refusal to fire, the controller is first asked about the shot. If it says that the shot
+  fired, that's counted as usual. If it can't say, the shot is in doubt, and `settle` takes my word.
 - The command that gets a refusal to fire, even a 429, tells me of it on standard error with its
   reason, whatever follows.
 - A request has 10 s to be answered. Unless it's to fire, it's tried up to four times in a minute.
@@ -45,8 +44,9 @@
 - `settle` asks the controller first, and is refused if that knows the answer. Once the run has
   saved the controller's word that a shot fired, it can't be settled as not fired. If the controller
   then calls it canceled, it's in doubt.
-- A shot that's settled as not fired is tried again. Its mark changes no count, outcome or exit code.
-  A shot that the controller itself calls canceled gets no mark.
+- A shot that's settled as not fired is tried again. Its mark changes no count, outcome or exit
+  code. A shot that the controller itself calls canceled gets no mark, and nor does one that was
+  settled before the program kept these marks.
 - A command waits a second before its first request, so that the request limit also holds from one
   command to the next. A 429 from the controller makes it wait longer.
 - The report goes to standard output, and a line for each shot to standard error. That line comes
