@@ -1,14 +1,13 @@
 # Notes
 
 ## Open questions
-- **Should a later command repeat a refusal to fire?** Only the command that got it tells of it, so
-  a kill just then loses it, and whoever settles the shot the next day may not have seen it. It
-  could be saved with the pending shot.
+None.
 
 ## Rules that must always hold
 1. Two discharges are never less than a second apart, even across retries and resumes.
-2. For each pin and level, each polarity gets exactly its planned count. No lost reply, crash or
-   resume adds a discharge or skips one.
+2. For each pin and level, each polarity gets exactly its planned count, less what rules 10 and 11
+   skip. No other discharge is ever skipped, and a skipped one is never counted. No lost reply, crash
+   or resume adds a discharge or skips one.
 3. For each pin and level, the polarities come in the order that the plan gives.
 4. The gun never fires at a level that the controller hasn't confirmed.
 5. No pin gets more than its maximum voltage.
@@ -16,6 +15,11 @@
 7. The report shows what happened. It never calls a pin passed unless all its discharges passed.
 8. Once a run belongs to an address, it sends nothing to any other until I move it.
 9. Every shot that I settle by hand shows in the report.
+10. Once a pin that stops on failure has failed, it gets no more discharges at that level or above,
+    even across crashes and resumes.
+11. A pin that I gave up gets no more discharges at all, even across crashes and resumes.
+12. The report never says that a pin met its criterion, or withstood a level, unless the counted
+    discharges show it.
 
 ## Other rules
 - A plan is refused if it repeats a pin, a level or a polarity, has an empty list or an unknown
@@ -25,6 +29,9 @@
   settled shot, whether I settle it or a resume reads it back.
 - `move` prints nothing. It's refused if GUN_URL is unset or invalid, or the folder has no run or is
   in use. It ties a run to its address even if that hasn't tried to fire yet.
+- A pin whose remaining discharges are all skipped has nothing left to fire, so `give-up` refuses it.
+- A reset stops the run with exit code 3 even if it leaves nothing to fire. The resume then gives
+  the verdict.
 - If the controller's reason quotes GUN_URL's query, that's printed as `...`.
 - Only one command at a time may change a folder. `report` works at any time.
 - A refusal other than a 429, or a confirmation of some other setting, stops the run at once. But

@@ -28,7 +28,8 @@ If the controller restarts and forgets a shot before its result is saved, the ru
 guess. Say what you saw with `esd settle FOLDER RESULT`, where RESULT is `passed`, `glitched`,
 `reset` or `not-fired`, and then resume. The report marks each of these on its row, as in
 `(1 entered by hand, 2 settled as not fired)`. If the controller had refused to fire the shot, the
-command that got the refusal says so, with its reason.
+command that got the refusal says so, with its reason. Only that command does: a refusal isn't saved,
+so no later `resume`, `settle` or `report` repeats it.
 
 | Exit code | Meaning |
 |-|-|
