@@ -33,8 +33,8 @@ so no later `resume`, `settle` or `report` repeats it.
 
 | Exit code | Meaning |
 |-|-|
-| 0 | Every discharge in the plan passed, or `check`, `settle` or `move` succeeded |
-| 1 | The plan is finished, with a glitch or a reset. From `report`, it may also be unfinished |
+| 0 | Every pin met its criterion, or `check`, `settle` or `move` succeeded |
+| 1 | The run has ended, and some pin didn't meet its criterion. From `report`, it may also be unfinished |
 | 2 | A problem with the command, the plan, the folder or the address. Nothing was fired |
 | 3 | Stopped because the device reset |
 | 4 | Stopped because the controller refused or didn't answer, or the run couldn't be saved |
@@ -67,6 +67,9 @@ Pins and levels are taken in the order given, and levels are in whole volts. Eac
 `count` discharges at each level. They alternate (+ - + -), unless the pin has
 `"sequence": "grouped"` (+ + - -). A plan with a level above its pin's `max_volts` is refused.
 Pin names are compared exactly, so `A` and `a` are two pins.
+
+A pin's `"criterion"` is `"A"`, the default, or `"B"`. Under A a glitch or a reset is a failure, and
+under B only a reset is. Results entered by hand count alike.
 
 ## The controller's API
 

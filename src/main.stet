@@ -11,8 +11,8 @@ import tasks
 import web
 import ./gun { Gun }
 import ./plan { Plan }
-import ./progress { Verdict }
-import ./report { is_clean_pass }
+import ./progress { Verdict, has_glitched }
+import ./report { meets_criteria }
 import ./runner { Stop }
 import ./saved_run { Run }
 
@@ -191,26 +191,32 @@ fn print_report(state: saved_run.State) {
 fn show_report(folder: cli.File) -> Exit {
   claim if succeeds {
     last saved_run.load(_) returned state
-      and result == if is_clean_pass(state.progress) { Exit.ok } else { Exit.not_passed }
+      and result == if meets_criteria(state.progress) { Exit.ok } else { Exit.not_passed }
   }
 
   state = saved_run.load(folder.path())
   print_report(state)
-  if report.all_passed(state.progress) { :ok } else { :not_passed }
+  if report.all_met(state.progress) { :ok } else { :not_passed }
 }
 
 // However the run ends, the gun is disarmed and the report is printed.
 fn drive(edit run: Run) -> Exit {
-  // A run that reaches its end passes just when every discharge did. One that stops has no verdict.
+  // A run that reaches its end passes just when every pin met its criterion. One that stops has no
+  // verdict.
   claim if runner.carry_on returned _ {
-    result == if is_clean_pass(run.state.progress) { Exit.ok } else { Exit.not_passed }
+    result == if meets_criteria(run.state.progress) { Exit.ok } else { Exit.not_passed }
   } else {
     result is :device_reset | :stopped | :in_doubt
   }
 
-  // A device that the controller saw glitch or reset is never passed.
+  // A device that the controller saw reset is never passed. Nor is one that it saw glitch, unless
+  // the counts show a glitch on a pin that's allowed to.
   claim if result is :ok {
-    Gun.read_back never returned :state(:glitched) and Gun.read_back never returned :state(:reset)
+    Gun.read_back never returned :state(:reset)
+      and (Gun.read_back never returned :state(:glitched)
+        or any pin in run.state.progress.plan.pins {
+          pin.criterion is :b and has_glitched(run.state.progress, pin)
+        })
   }
 
   claim after Gun.arm(_) returned _ { Gun.disarm called }
@@ -258,7 +264,7 @@ fn fire_the_rest(edit run: Run, edit refusal: Text?) -> (Exit, Text?) {
     return (exit, message)
   }
 
-  (if report.all_passed(run.state.progress) { :ok } else { :not_passed }, none)
+  (if report.all_met(run.state.progress) { :ok } else { :not_passed }, none)
 }
 
 fn explain(stop: Stop) -> (Exit, Text) {

@@ -1157,6 +1157,60 @@ test "a shot in doubt isn't given an earlier shot's refusal" {
   })
 }
 
+// ## Criteria
+
+// Adds fields to the plan's first pin.
+fn with_fields(source: Str, fields: Str) -> Text {
+  (before, some(after)) = source.cut_text(`"max_volts"`) else panic("the plan has a pin")
+  "{before}{fields},\"max_volts\"{after}"
+}
+
+test "check refuses an unknown criterion" {
+  on_bench(() => {
+    write_file(
+      "plan.json",
+      `
+        {"pins": [{"name": "VBUS", "max_volts": 8000, "levels": [8000], "polarities": ["positive"],
+          "count": 10, "criterion": "C"}]}
+        `,
+    )
+    checked = run_command("check plan.json")
+    expect checked.exit_code == 2 and checked.stdout == "" and checked.stderr.contains("criterion")
+  })
+}
+
+test "a pin that glitches passes under criterion B" {
+  on_short_plan(() => {
+    write_file("plan.json", with_fields(short_plan, `"criterion":"B"`))
+    expect run_command("check plan.json").stdout
+      == "A: 2 negative and 2 positive, alternating, at 500 V, criterion B\n"
+
+    run = run_command("run plan.json out")
+    expect run.exit_code == 0 and run.stdout.starts_with("Pin A (maximum 500 V): glitched\n")
+    expect run_command("report out") == CommandResult { stdout: run.stdout }
+  })
+}
+
+test "a resume refuses a changed field, but not a default that's written out" {
+  (usual, other) = (`"criterion":"A"`, `"criterion":"B"`)
+  on_vbus(3, () => {
+    if each(false, true) {
+      write_old_run(two_counted, "null")
+    } else {
+      Peers.verdicts[1] = "reset"
+      expect run_command("run plan.json out").exit_code == 3
+    }
+
+    write_file("plan.json", with_fields(vbus_plan(3), other))
+    refused = run_command("resume plan.json out")
+    expect refused.exit_code == 2 and refused.stderr.contains("the plan has changed")
+
+    write_file("plan.json", with_fields(vbus_plan(3), usual))
+    resumed = run_command("resume plan.json out")
+    expect resumed.exit_code == 1 and resumed.stdout.contains("3 of 3")
+  })
+}
+
 // ## A model
 // The report is compared with what the bench saw, through any mix of results and interruptions.
 

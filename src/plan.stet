@@ -13,6 +13,14 @@ pub type Polarity = positive | negative
 // How a level's polarities follow each other: + - + - if alternating, and + + - - if grouped.
 pub type Sequence = alternating | grouped
 
+// Under A, a glitch or a reset is a failure. Under B, only a reset is.
+pub table Criterion | letter: Str {
+  a                 | "A"
+  b                 | "B"
+}
+
+pub Criterion is Json { a as "A", b as "B" }
+
 pub data Pin {
   name: PinName,
   max_volts: Volts,
@@ -20,6 +28,7 @@ pub data Pin {
   polarities: List<Polarity>,
   count: Count,  // discharges for each polarity at each level
   sequence: Sequence = :alternating,
+  criterion: Criterion = :a,
 }
   where not levels.is_empty(), "has no levels",
     levels.all(volts => volts <= max_volts), "has a level above its max_volts",
@@ -48,7 +57,9 @@ pub fn Plan.summary(self) -> Text {
   for pin in @pins {
     levels = pin.levels.map(volts => "{volts}").join(", ")
     polarities = pin.polarities.map(polarity => "{pin.count} {polarity.name}").join(" and ")
-    summary.add("{pin.name}: {polarities}, {pin.sequence.name}, at {levels} V\n")
+    summary.add("{pin.name}: {polarities}, {pin.sequence.name}, at {levels} V")
+    if pin.criterion is not :a { summary.add(", criterion {pin.criterion.letter}") }
+    summary.add("\n")
   }
 
   summary

@@ -39,3 +39,13 @@ test "a missing maximum, a misspelled field and an unprintable name are refused"
 test "a second maximum can't replace a pin's first" {
   expect problem(usual.replace(":3", `:3,"max_volts":9000`)).contains("max_volts")
 }
+
+test "a criterion is A or B, and nothing else" {
+  for good in [`"A"`, `"B"`] {
+    expect problem(usual.replace(":3", ":3,\"criterion\":{good}")) == "nothing"
+  }
+
+  for bad in [`"C"`, `"a"`, `"b"`, `""`, `"B "`, `["B"]`, `{"B":null}`, `{"B":[]}`, "1", "null"] {
+    expect problem(usual.replace(":3", ":3,\"criterion\":{bad}")).contains("pins[0].criterion")
+  }
+}

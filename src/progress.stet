@@ -61,6 +61,34 @@ pub fn Progress.new(take plan: Plan) -> Progress { Progress { plan, tallies: Map
 
 pub fn Progress.tally(self, setting: Setting) -> Tally { @tallies.get(setting) else Tally {} }
 
+// Returns the lowest level at which the pin has failed its criterion.
+pub fn Progress.lowest_failure(self, pin: Pin) -> Volts? {
+  claim if result is some(lowest) { pin.levels.has(lowest) and has_failed(self, pin, lowest) }
+  claim every volts in pin.levels {
+    if has_failed(self, pin, volts) { result is some(lowest) and lowest <= volts }
+  }
+
+  pin.levels
+    .filter(volts => {
+      pin.polarities.any(polarity => {
+        tally = @tally(Setting { pin: pin.name, volts, polarity })
+        tally.reset > 0 or (tally.glitched > 0 and pin.criterion is :a)
+      })
+    })
+    .min()
+}
+
+// A failure has been counted at this level, in either polarity.
+pub spec fn has_failed(progress: Progress, pin: Pin, volts: Volts) -> Bool {
+  any polarity in pin.polarities {
+    tally = progress.tally(Setting { pin: pin.name, volts, polarity })
+    match pin.criterion {
+      :a => tally.glitched + tally.reset > 0
+      :b => tally.reset > 0
+    }
+  }
+}
+
 // Returns the setting of the next discharge, or none if the plan is finished.
 pub fn Progress.next(self) -> Setting? {
   // The plan is finished just when every polarity has had exactly its count.
@@ -173,11 +201,13 @@ pub spec fn keeps_results(before: Progress, after: Progress) -> Bool {
 
 // A glitch has been counted at one of the plan's settings, where the report will show it.
 pub spec fn shows_glitch(progress: Progress) -> Bool {
-  any pin in progress.plan.pins {
-    any volts in pin.levels {
-      any polarity in pin.polarities {
-        progress.tally(Setting { pin: pin.name, volts, polarity }).glitched > 0
-      }
+  any pin in progress.plan.pins { has_glitched(progress, pin) }
+}
+
+pub spec fn has_glitched(progress: Progress, pin: Pin) -> Bool {
+  any volts in pin.levels {
+    any polarity in pin.polarities {
+      progress.tally(Setting { pin: pin.name, volts, polarity }).glitched > 0
     }
   }
 }

@@ -1,7 +1,7 @@
 // The report for each pin.
 import unicode
-import ./plan { Pin }
-import ./progress { Progress, Setting, Tally, has_had }
+import ./plan { Pin, Volts }
+import ./progress { Progress, Setting, Tally, has_failed, has_had }
 
 pub type Outcome = passed | glitched | reset | unfinished
 
@@ -46,22 +46,47 @@ fn any_tally(progress: Progress, pin: Pin, test: fn(Tally) -> Bool) -> Bool {
   })
 }
 
-// Every discharge in the plan has been counted, and none glitched or reset the device.
-pub spec fn is_clean_pass(progress: Progress) -> Bool {
-  every pin in progress.plan.pins {
-    every volts in pin.levels {
-      every polarity in pin.polarities {
-        tally = progress.tally(Setting { pin: pin.name, volts, polarity })
-        tally.passed == pin.count and tally.glitched == 0 and tally.reset == 0
+// How a pin stands against its criterion.
+type Judgment = met | failed_at(Volts) | undecided
+
+fn judge(progress: Progress, pin: Pin) -> Judgment {
+  claim (result is :met) == has_withstood(progress, pin, pin.levels)
+
+  // Any failure shows, at the lowest level that had one.
+  claim if result is :failed_at(lowest) {
+    pin.levels.has(lowest) and has_failed(progress, pin, lowest)
+  }
+
+  claim every volts in pin.levels {
+    if has_failed(progress, pin, volts) { result is :failed_at(lowest) and lowest <= volts }
+  }
+
+  if progress.lowest_failure(pin) is some(volts) { return :failed_at(volts) }
+  if is_finished(progress, pin) { :met } else { :undecided }
+}
+
+// At each of these levels, every planned discharge is counted with a result that the pin's
+// criterion allows, and none is counted with any other.
+spec fn has_withstood(progress: Progress, pin: Pin, levels: [Volts]) -> Bool {
+  every volts in levels {
+    every polarity in pin.polarities {
+      tally = progress.tally(Setting { pin: pin.name, volts, polarity })
+      tally.reset == 0 and match pin.criterion {
+        :a => tally.passed == pin.count and tally.glitched == 0
+        :b => tally.passed + tally.glitched == pin.count
       }
     }
   }
 }
 
-pub fn all_passed(progress: Progress) -> Bool {
-  claim result == is_clean_pass(progress)
+pub spec fn meets_criteria(progress: Progress) -> Bool {
+  every pin in progress.plan.pins { has_withstood(progress, pin, pin.levels) }
+}
 
-  progress.plan.pins.all(pin => outcome(progress, pin) is :passed)
+pub fn all_met(progress: Progress) -> Bool {
+  claim result == meets_criteria(progress)
+
+  progress.plan.pins.all(pin => judge(progress, pin) is :met)
 }
 
 pub fn for_every_pin(progress: Progress) -> Text {

@@ -61,6 +61,17 @@ test "a row says how many of its shots were settled as not fired" {
 
 test "the device passes only if every pin does" {
   seven = List.filled(7, Verdict.passed)
-  expect all_passed(after(seven + [:passed]))
-  expect not all_passed(after(seven)) and not all_passed(after(seven + [:glitched]))
+  expect all_met(after(seven + [:passed]))
+  expect not all_met(after(seven)) and not all_met(after(seven + [:glitched]))
+}
+
+test "a glitch only fails a pin under criterion A, and a reset fails any" {
+  var progress = Progress.new(Plan { pins: [Pin { ..pin("A"), criterion: :b }, pin("B")] })
+  (faulty, fault, by_hand) = (each(0..8), each(Verdict.glitched, :reset), each(false, true))
+  for at in 0..8 {
+    expect not all_met(progress)
+    progress.count(if at == faulty { fault } else { :passed }, by_hand)
+  }
+
+  expect all_met(progress) == (faulty < 4 and fault is :glitched)
 }
