@@ -71,6 +71,16 @@ Pin names are compared exactly, so `A` and `a` are two pins.
 A pin's `"criterion"` is `"A"`, the default, or `"B"`. Under A a glitch or a reset is a failure, and
 under B only a reset is. Results entered by hand count alike.
 
+## The report
+
+Each pin has a heading with the worst that happened to it, a row for each level and polarity, and a
+line such as `Criterion B: failed at 6000 V. Withstood 4000 V.`
+
+- The verdict gives the lowest level with a failure. With no failure, it's `met` if all the pin's
+  planned discharges are counted, and otherwise `undecided`.
+- The level withstood is the highest such that it, and every level of lower voltage, has had all its
+  discharges with no failure.
+
 ## The controller's API
 
 A setting is `{"pin": "VBUS", "volts": 4000, "polarity": "positive"}`. Success is status 200, and a

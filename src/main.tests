@@ -91,11 +91,13 @@ test "a run fires the whole plan, and reports on each pin" {
       4000 V  negative  2 of 2       2         0      0
       8000 V  positive  2 of 2       2         0      0
       8000 V  negative  2 of 2       1         1      0
+      Criterion A: failed at 8000 V. Withstood 4000 V.
 
       Pin D+ (maximum 2000 V): passed
        level  polarity   fired  passed  glitched  reset
       2000 V  negative  2 of 2       2         0      0
       2000 V  positive  2 of 2       2         0      0
+      Criterion A: met. Withstood 2000 V.
 
       """
   })
@@ -492,6 +494,7 @@ fn expect_exact_finish() {
     level  polarity   fired  passed  glitched  reset
     500 V  negative  2 of 2       2         0      0
     500 V  positive  2 of 2       1         1      0
+    Criterion A: failed at 500 V. Withstood no level.
 
     """
 }
@@ -858,6 +861,7 @@ const old_report = """
   Pin VBUS (maximum 4000 V): glitched, unfinished
    level  polarity   fired  passed  glitched  reset
   4000 V  positive  2 of 3       1         1      0  (1 entered by hand)
+  Criterion A: failed at 4000 V. Withstood no level.
 
   A shot on VBUS at 4000 V positive may have fired, and isn't counted yet.
 
@@ -874,6 +878,7 @@ test "a run that was saved with no address still opens" {
         Pin VBUS (maximum 4000 V): passed
          level  polarity   fired  passed  glitched  reset
         4000 V  positive  3 of 3       3         0      0
+        Criterion A: met. Withstood 4000 V.
 
         """,
     }
@@ -1006,6 +1011,7 @@ test "a shot that's settled as not fired leaves a mark on its row" {
         Pin VBUS (maximum 4000 V): unfinished
          level  polarity   fired  passed  glitched  reset
         4000 V  positive  0 of 1       0         0      0  (1 settled as not fired)
+        Criterion A: undecided. Withstood no level.
 
         """,
     }
@@ -1015,6 +1021,7 @@ test "a shot that's settled as not fired leaves a mark on its row" {
       Pin VBUS (maximum 4000 V): passed
        level  polarity   fired  passed  glitched  reset
       4000 V  positive  1 of 1       1         0      0  (1 settled as not fired)
+      Criterion A: met. Withstood 4000 V.
 
       """
   })
@@ -1208,6 +1215,73 @@ test "a resume refuses a changed field, but not a default that's written out" {
     write_file("plan.json", with_fields(vbus_plan(3), usual))
     resumed = run_command("resume plan.json out")
     expect resumed.exit_code == 1 and resumed.stdout.contains("3 of 3")
+  })
+}
+
+// The next two write a run as it was saved before pins had criteria.
+fn old_pin(name: Str, max_volts: Int, levels: Str, polarities: Str, count: Int) -> Text {
+  "\{\"name\":\"{name}\",\"max_volts\":{max_volts},\"levels\":[{levels}],"
+    + "\"polarities\":[{polarities}],\"count\":{count},\"sequence\":\"alternating\"\}"
+}
+
+// A row is a setting, and then how many passed, glitched, reset and were entered by hand.
+fn write_old_pins(pins: List<Text>, rows: List<Text>) {
+  tallies = rows.map(row => {
+    [pin, volts, polarity, passed, glitched, reset, by_hand] =
+      row.words().list() else panic("a row has seven words")
+    "[\{\"pin\":\"{pin}\",\"volts\":{volts},\"polarity\":\"{polarity}\"\},"
+      + "\{\"passed\":{passed},\"glitched\":{glitched},\"reset\":{reset},\"by_hand\":{by_hand}\}]"
+  })
+
+  progress = "\"plan\":\{\"pins\":[{pins.join(",")}]\},\"tallies\":[{tallies.join(",")}]"
+  write_file("out/run.json", "\{\"progress\":\{{progress}\},\"pending\":null\}")
+}
+
+test "levels are judged in order of volts, whatever the plan's order" {
+  scenarios.run(main, autostart: false, () => {
+    write_old_pins(
+      [
+        old_pin("shell", 8000, "8000,2000,6000,4000", `"positive"`, 1),
+        old_pin("CC1", 8000, "8000,2000", `"positive"`, 1),
+        old_pin("CC2", 8000, "8000,4000", `"positive"`, 2),
+      ],
+      [
+        "shell 8000 positive 1 0 0 0",
+        "shell 2000 positive 1 0 0 0",
+        "shell 6000 positive 0 0 1 0",
+        "shell 4000 positive 0 1 0 0",
+        "CC1 8000 positive 1 0 0 0",
+        "CC1 2000 positive 1 0 0 0",
+        "CC2 8000 positive 2 0 0 0",
+        "CC2 4000 positive 1 0 0 0",
+      ],
+    )
+
+    expect run_command("report out") == CommandResult {
+      exit_code: 1,
+      stdout: """
+        Pin shell (maximum 8000 V): reset
+         level  polarity   fired  passed  glitched  reset
+        8000 V  positive  1 of 1       1         0      0
+        2000 V  positive  1 of 1       1         0      0
+        6000 V  positive  1 of 1       0         0      1
+        4000 V  positive  1 of 1       0         1      0
+        Criterion A: failed at 4000 V. Withstood 2000 V.
+
+        Pin CC1 (maximum 8000 V): passed
+         level  polarity   fired  passed  glitched  reset
+        8000 V  positive  1 of 1       1         0      0
+        2000 V  positive  1 of 1       1         0      0
+        Criterion A: met. Withstood 8000 V.
+
+        Pin CC2 (maximum 8000 V): unfinished
+         level  polarity   fired  passed  glitched  reset
+        8000 V  positive  2 of 2       2         0      0
+        4000 V  positive  1 of 2       1         0      0
+        Criterion A: undecided. Withstood no level.
+
+        """,
+    }
   })
 }
 

@@ -50,7 +50,7 @@ fn any_tally(progress: Progress, pin: Pin, test: fn(Tally) -> Bool) -> Bool {
 type Judgment = met | failed_at(Volts) | undecided
 
 fn judge(progress: Progress, pin: Pin) -> Judgment {
-  claim (result is :met) == has_withstood(progress, pin, pin.levels)
+  claim (result is :met) == every volts in pin.levels { has_withstood(progress, pin, volts) }
 
   // Any failure shows, at the lowest level that had one.
   claim if result is :failed_at(lowest) {
@@ -65,22 +65,50 @@ fn judge(progress: Progress, pin: Pin) -> Judgment {
   if is_finished(progress, pin) { :met } else { :undecided }
 }
 
-// At each of these levels, every planned discharge is counted with a result that the pin's
-// criterion allows, and none is counted with any other.
-spec fn has_withstood(progress: Progress, pin: Pin, levels: [Volts]) -> Bool {
-  every volts in levels {
-    every polarity in pin.polarities {
-      tally = progress.tally(Setting { pin: pin.name, volts, polarity })
-      tally.reset == 0 and match pin.criterion {
-        :a => tally.passed == pin.count and tally.glitched == 0
-        :b => tally.passed + tally.glitched == pin.count
-      }
+// Returns the highest level that the pin withstood, along with every lower one.
+fn level_withstood(progress: Progress, pin: Pin) -> Volts? {
+  claim if result is some(highest) {
+    pin.levels.has(highest) and has_withstood_up_to(progress, pin, highest)
+  }
+
+  claim every volts in pin.levels {
+    if has_withstood_up_to(progress, pin, volts) { result is some(highest) and volts <= highest }
+  }
+
+  failure = progress.lowest_failure(pin)
+  lowest_lacking = pin.levels
+    .filter(volts => {
+      failure == volts or pin.polarities.any(polarity => {
+        progress.tally(Setting { pin: pin.name, volts, polarity }).fired() != pin.count
+      })
+    })
+    .min()
+
+  pin.levels.filter(volts => lowest_lacking is not some(lacking) or volts < lacking).max()
+}
+
+spec fn has_withstood_up_to(progress: Progress, pin: Pin, highest: Volts) -> Bool {
+  every volts in pin.levels {
+    if volts <= highest { has_withstood(progress, pin, volts) }
+  }
+}
+
+// At this level, every planned discharge is counted with a result that the pin's criterion allows,
+// and none is counted with any other.
+spec fn has_withstood(progress: Progress, pin: Pin, volts: Volts) -> Bool {
+  every polarity in pin.polarities {
+    tally = progress.tally(Setting { pin: pin.name, volts, polarity })
+    tally.reset == 0 and match pin.criterion {
+      :a => tally.passed == pin.count and tally.glitched == 0
+      :b => tally.passed + tally.glitched == pin.count
     }
   }
 }
 
 pub spec fn meets_criteria(progress: Progress) -> Bool {
-  every pin in progress.plan.pins { has_withstood(progress, pin, pin.levels) }
+  every pin in progress.plan.pins {
+    every volts in pin.levels { has_withstood(progress, pin, volts) }
+  }
 }
 
 pub fn all_met(progress: Progress) -> Bool {
@@ -119,5 +147,17 @@ fn for_pin(progress: Progress, pin: Pin) -> Text {
     }
   }
 
-  "{heading}\n{unicode.format_table(rows, [:right, :left, :right, :right, :right, :right])}"
+  counts = unicode.format_table(rows, [:right, :left, :right, :right, :right, :right])
+  "{heading}\n{counts}{criterion_line(progress, pin)}\n"
+}
+
+fn criterion_line(progress: Progress, pin: Pin) -> Text {
+  judgment: Text = match judge(progress, pin) {
+    :met => "met"
+    :failed_at(volts) => "failed at {volts} V"
+    :undecided => "undecided"
+  }
+
+  withstood = level_withstood(progress, pin).map(volts => "{volts} V") else "no level"
+  "Criterion {pin.criterion.letter}: {judgment}. Withstood {withstood}."
 }

@@ -1,4 +1,4 @@
-import ./plan { Plan }
+import ./plan { Criterion, Plan }
 import ./progress { Verdict }
 
 fn pin(name: Str) -> Pin {
@@ -28,11 +28,13 @@ test "each pin has a row for each level and polarity" {
     level  polarity   fired  passed  glitched  reset
     500 V  negative  2 of 2       2         0      0
     500 V  positive  2 of 2       1         1      0
+    Criterion A: failed at 500 V. Withstood no level.
 
     Pin B (maximum 8000 V): reset, unfinished
     level  polarity   fired  passed  glitched  reset
     500 V  negative  1 of 2       0         0      1
     500 V  positive  0 of 2       0         0      0
+    Criterion A: failed at 500 V. Withstood no level.
 
     """
 }
@@ -74,4 +76,28 @@ test "a glitch only fails a pin under criterion A, and a reset fails any" {
   }
 
   expect all_met(progress) == (faulty < 4 and fault is :glitched)
+}
+
+// The levels are out of order, and each has a discharge of each polarity. A letter is a result.
+fn last_line(criterion: Criterion, results: Str) -> Text {
+  mixed = Pin { ..pin("A"), levels: [4000, 8000, 2000], count: 1, criterion }
+  var progress = Progress.new(Plan { pins: [mixed] })
+  for letter in results.bytes {
+    progress.count(Verdict.all.first_where(one => one.name[0] == letter) else panic("a result"))
+  }
+
+  for_every_pin(progress).lines().last() else ""
+}
+
+test last_line {
+  :a, ""       => "Criterion A: undecided. Withstood no level."
+  :a, "ppppp"  => "Criterion A: undecided. Withstood no level."
+  :a, "pppppp" => "Criterion A: met. Withstood 8000 V."
+  :a, "ppgp"   => "Criterion A: failed at 8000 V. Withstood no level."
+  :a, "ppgppp" => "Criterion A: failed at 8000 V. Withstood 4000 V."
+  :a, "prpppp" => "Criterion A: failed at 4000 V. Withstood 2000 V."
+  :a, "rppppg" => "Criterion A: failed at 2000 V. Withstood no level."
+  :b, "ggggg"  => "Criterion B: undecided. Withstood no level."
+  :b, "gggggg" => "Criterion B: met. Withstood 8000 V."
+  :b, "gpprpg" => "Criterion B: failed at 8000 V. Withstood 4000 V."
 }
