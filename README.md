@@ -69,13 +69,18 @@ Pins and levels are taken in the order given, and levels are in whole volts. Eac
 Pin names are compared exactly, so `A` and `a` are two pins.
 
 A pin's `"criterion"` is `"A"`, the default, or `"B"`. Under A a glitch or a reset is a failure, and
-under B only a reset is. Results entered by hand count alike.
+under B only a reset is. Results entered by hand count alike. If the pin has
+`"stop_on_failure": true`, a failure skips its remaining discharges at that level and any higher one,
+in both polarities. Lower levels that come later in the plan are still fired. Changing either field
+changes the plan, so `resume` refuses it, but writing out a default is no change.
 
 ## The report
 
 Each pin has a heading with the worst that happened to it, a row for each level and polarity, and a
 line such as `Criterion B: failed at 6000 V. Withstood 4000 V.`
 
+- A row with skipped discharges ends with `(skipped)`, after any other marks. They're never counted,
+  so that pin's heading still says "unfinished".
 - The verdict gives the lowest level with a failure. With no failure, it's `met` if all the pin's
   planned discharges are counted, and otherwise `undecided`.
 - The level withstood is the highest such that it, and every level of lower voltage, has had all its

@@ -1199,7 +1199,10 @@ test "a pin that glitches passes under criterion B" {
 }
 
 test "a resume refuses a changed field, but not a default that's written out" {
-  (usual, other) = (`"criterion":"A"`, `"criterion":"B"`)
+  (usual, other) = each(
+    (`"criterion":"A"`, `"criterion":"B"`),
+    (`"stop_on_failure":false`, `"stop_on_failure":true`),
+  )
   on_vbus(3, () => {
     if each(false, true) {
       write_old_run(two_counted, "null")
@@ -1282,6 +1285,164 @@ test "levels are judged in order of volts, whatever the plan's order" {
 
         """,
     }
+  })
+}
+
+// ## Stopping on failure
+
+test "check gives a pin's criterion and whether it stops, where they aren't the defaults" {
+  on_bench(() => {
+    write_file(
+      "plan.json",
+      `
+        {"pins": [
+          {"name": "VBUS", "max_volts": 8000, "levels": [4000, 8000], "count": 10,
+           "polarities": ["positive", "negative"], "criterion": "B", "stop_on_failure": true},
+          {"name": "D+", "max_volts": 2000, "levels": [2000], "polarities": ["negative"], "count": 5,
+           "criterion": "A", "stop_on_failure": true},
+          {"name": "D-", "max_volts": 2000, "levels": [2000], "polarities": ["negative"], "count": 5,
+           "criterion": "B", "stop_on_failure": false}
+        ]}
+        `,
+    )
+    expect run_command("check plan.json") == CommandResult {
+      stdout: """
+        VBUS: 10 positive and 10 negative, alternating, at 4000, 8000 V, criterion B, stops on failure
+        D+: 5 negative, alternating, at 2000 V, stops on failure
+        D-: 5 negative, alternating, at 2000 V, criterion B
+
+        """,
+    }
+  })
+}
+
+const stopping_plan = `
+  {"pins": [
+    {"name": "VBUS", "max_volts": 8000, "levels": [2000, 4000, 8000], "count": 2,
+     "polarities": ["positive", "negative"], "criterion": "B", "stop_on_failure": true},
+    {"name": "D+", "max_volts": 2000, "levels": [2000], "polarities": ["positive"], "count": 1}
+  ]}
+  `
+
+const vbus_planned: List<Text> = [
+  "VBUS 2000 positive", "VBUS 2000 negative", "VBUS 2000 positive", "VBUS 2000 negative",
+  "VBUS 4000 positive", "VBUS 4000 negative", "VBUS 4000 positive", "VBUS 4000 negative",
+  "VBUS 8000 positive", "VBUS 8000 negative", "VBUS 8000 positive", "VBUS 8000 negative",
+]
+
+// The bench expects this many of VBUS's discharges, and then D+'s.
+fn on_stopping_plan(vbus_gets: Size, story: fn()) {
+  on_bench(() => {
+    write_file("plan.json", stopping_plan)
+    Peers.expected = copy vbus_planned[..vbus_gets]
+    Peers.expected.push("D+ 2000 positive")
+    story()
+  })
+}
+
+test "a glitch under criterion B skips nothing" {
+  on_stopping_plan(12, () => {
+    Peers.verdicts[1] = "glitched"
+    run = run_command("run plan.json out")
+    expect run.exit_code == 0 and Peers.fired.size == 13
+    expect run.stdout.lines()[0] == "Pin VBUS (maximum 8000 V): glitched"
+    expect run.stdout.lines()[8] == "Criterion B: met. Withstood 8000 V."
+  })
+}
+
+const stopped_report = """
+  Pin VBUS (maximum 8000 V): reset, unfinished
+   level  polarity   fired  passed  glitched  reset
+  2000 V  positive  2 of 2       1         1      0
+  2000 V  negative  2 of 2       2         0      0
+  4000 V  positive  1 of 2       1         0      0  (skipped)
+  4000 V  negative  1 of 2       0         0      1  (skipped)
+  8000 V  positive  0 of 2       0         0      0  (skipped)
+  8000 V  negative  0 of 2       0         0      0  (skipped)
+  Criterion B: failed at 4000 V. Withstood 2000 V.
+
+  Pin D+ (maximum 2000 V): passed
+   level  polarity   fired  passed  glitched  reset
+  2000 V  positive  1 of 1       1         0      0
+  Criterion A: met. Withstood 2000 V.
+
+  """
+
+fn on_reset_at_sixth(story: fn()) {
+  on_stopping_plan(6, () => {
+    Peers.verdicts[1] = "glitched"
+    Peers.verdicts[6] = "reset"
+    story()
+  })
+}
+
+test "a reset skips the rest of its level and those above, and still stops the run" {
+  on_reset_at_sixth(() => {
+    expect run_command("run plan.json out").exit_code == 3 and Peers.fired.size == 6
+
+    write_file("other.json", stopping_plan.replace(`, "stop_on_failure": true`, ""))
+    expect run_command("resume other.json out").exit_code == 2
+
+    resumed = run_command("resume plan.json out")
+    expect resumed.exit_code == 1 and Peers.fired.size == 7 and resumed.stdout == stopped_report
+  })
+}
+
+test "a failure that's entered by hand skips as much" {
+  on_reset_at_sixth(() => {
+    Peers.mishaps[6] = Mishap { does_fire: true, restarts: true }
+    expect run_command("run plan.json out").exit_code == 5
+    expect run_command("settle out reset").exit_code == 0
+
+    resumed = run_command("resume plan.json out")
+    expect resumed.exit_code == 1 and Peers.fired.size == 7
+    expect resumed.stdout
+      == stopped_report.replace("1  (skipped)", "1  (1 entered by hand, skipped)")
+  })
+}
+
+test "lower levels that come after a failure are still fired" {
+  on_bench(() => {
+    write_file(
+      "plan.json",
+      `
+        {"pins": [{"name": "A", "max_volts": 8000, "levels": [6000, 8000, 2000, 4000],
+          "polarities": ["positive"], "count": 2, "stop_on_failure": true}]}
+        `,
+    )
+    Peers.expected = ["A 6000 positive", "A 2000 positive", "A 2000 positive", "A 4000 positive"]
+    for number in [1, 4] { Peers.verdicts[number] = "glitched" }
+    run = run_command("run plan.json out")
+    expect run.exit_code == 1 and Peers.fired == Peers.expected
+    expect run.stdout.ends_with("\nCriterion A: failed at 4000 V. Withstood 2000 V.\n")
+  })
+}
+
+test "a reset that leaves nothing to fire still stops the run" {
+  on_vbus(3, () => {
+    write_file("plan.json", with_fields(vbus_plan(3), `"stop_on_failure":true`))
+    Peers.verdicts[1] = "reset"
+    run = run_command("run plan.json out")
+    expect run.exit_code == 3
+    expect run_command("resume plan.json out") == CommandResult { exit_code: 1, stdout: run.stdout }
+    expect Peers.fired.size == 1
+  })
+}
+
+test "whatever fails in a run and its resume, a failure skips just what it should" {
+  set_time_limit(300s)
+  on_bench(() => {
+    stopping = with_fields(short_plan, `"stop_on_failure":true`)
+    write_file("plan.json", stopping.replace("[500]", "[400,500,300]").replace(":2", ":1"))
+    Peers.expected = ["A 400 negative", "A 300 negative", "A 300 positive"]
+    Peers.verdicts[1] = "glitched"
+    simulate(() => for _ in 0..2 { _ = start_or_resume() })
+
+    run = start_or_resume()
+    wait(1m)  // Any request that was held up arrives in this time.
+    expect run.exit_code == 1 and Peers.fired == Peers.expected
+    expect run.stdout.count("(skipped)") == 3
+    expect run.stdout.ends_with("\nCriterion A: failed at 400 V. Withstood 300 V.\n")
   })
 }
 

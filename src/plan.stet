@@ -29,6 +29,7 @@ pub data Pin {
   count: Count,  // discharges for each polarity at each level
   sequence: Sequence = :alternating,
   criterion: Criterion = :a,
+  stop_on_failure: Bool = false,  // A failure skips the rest of that level and of every higher one.
 }
   where not levels.is_empty(), "has no levels",
     levels.all(volts => volts <= max_volts), "has a level above its max_volts",
@@ -59,6 +60,7 @@ pub fn Plan.summary(self) -> Text {
     polarities = pin.polarities.map(polarity => "{pin.count} {polarity.name}").join(" and ")
     summary.add("{pin.name}: {polarities}, {pin.sequence.name}, at {levels} V")
     if pin.criterion is not :a { summary.add(", criterion {pin.criterion.letter}") }
+    if pin.stop_on_failure { summary.add(", stops on failure") }
     summary.add("\n")
   }
 

@@ -49,3 +49,14 @@ test "a criterion is A or B, and nothing else" {
     expect problem(usual.replace(":3", ":3,\"criterion\":{bad}")).contains("pins[0].criterion")
   }
 }
+
+test "stop_on_failure is true or false, and nothing else" {
+  for good in ["true", "false"] {
+    expect problem(usual.replace(":3", ":3,\"stop_on_failure\":{good}")) == "nothing"
+  }
+
+  for bad in [`"true"`, `"no"`, "1", "0", "null"] {
+    refused = problem(usual.replace(":3", ":3,\"stop_on_failure\":{bad}"))
+    expect refused.contains("pins[0].stop_on_failure")
+  }
+}

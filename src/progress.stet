@@ -89,15 +89,36 @@ pub spec fn has_failed(progress: Progress, pin: Pin, volts: Volts) -> Bool {
   }
 }
 
-// Returns the setting of the next discharge, or none if the plan is finished.
-pub fn Progress.next(self) -> Setting? {
-  // The plan is finished just when every polarity has had exactly its count.
-  claim (result is none) == every pin in @plan.pins {
-    every volts in pin.levels {
-      every polarity in pin.polarities { fired(@tallies, pin, volts, polarity) == pin.count }
-    }
-  }
+// The levels at which a pin's remaining discharges are skipped. This is worked out from the counts,
+// so no crash can save a failure without its skips.
+pub type Skips = nothing | from_level(Volts)
 
+pub fn Skips.cover(self, volts: Volts) -> Bool {
+  match self {
+    :nothing => false
+    :from_level(lowest) => volts >= lowest
+  }
+}
+
+pub fn Progress.skips(self, pin: Pin) -> Skips {
+  claim every volts in pin.levels { result.cover(volts) == is_spared(self, pin, volts) }
+
+  if pin.stop_on_failure and @lowest_failure(pin) is some(volts) { return :from_level(volts) }
+  :nothing
+}
+
+// The pin is to get no more discharges at this level.
+pub spec fn is_spared(progress: Progress, pin: Pin, volts: Volts) -> Bool {
+  pin.stop_on_failure
+    and any level in pin.levels { level <= volts and has_failed(progress, pin, level) }
+}
+
+// Returns the setting of the next discharge, or none if nothing is left.
+pub fn Progress.next(self) -> Setting? {
+  // Nothing is left just when every polarity has had exactly its count, or is to be skipped.
+  claim (result is none) == every pin in @plan.pins { is_done_with(self, pin, pin.levels) }
+
+  claim if result is some(setting) { is_allowed(self, setting) }
   claim if result is some(setting) { is_safe(@plan, setting) }
   claim if result is some(setting) { is_in_order(self, setting) }
   claim if result is some(setting) {
@@ -109,7 +130,9 @@ pub fn Progress.next(self) -> Setting? {
   }
 
   for pin in @plan.pins {
+    skips = @skips(pin)
     for volts in pin.levels {
+      if skips.cover(volts) { continue }
       if next_polarity(@tallies, pin, volts) is some(polarity) {
         return Setting { pin: pin.name, volts, polarity }
       }
@@ -126,28 +149,40 @@ pub spec fn is_safe(plan: Plan, setting: Setting) -> Bool {
   }
 }
 
-// The plan lists the setting, which is short of its count. Every earlier pin has had all of its
-// discharges, and so has every earlier level of this pin.
+// The setting isn't one that its pin is to be spared.
+pub spec fn is_allowed(progress: Progress, setting: Setting) -> Bool {
+  every pin in progress.plan.pins {
+    if pin.name == setting.pin { not is_spared(progress, pin, setting.volts) }
+  }
+}
+
+// The plan lists the setting, which is short of its count. Nothing is left of any earlier pin, or
+// of any earlier level of this pin.
 pub spec fn is_in_order(progress: Progress, setting: Setting) -> Bool {
   pins = progress.plan.pins
   any pin_at, pin in pins {
     pin.name == setting.pin
       and pin.polarities.has(setting.polarity)
       and progress.tally(setting).fired() < pin.count
-      and (every earlier in pins[..pin_at] { has_had(progress, earlier, earlier.levels) })
+      and (every earlier in pins[..pin_at] { is_done_with(progress, earlier, earlier.levels) })
       and any level_at, volts in pin.levels {
-        volts == setting.volts and has_had(progress, pin, pin.levels[..level_at])
+        volts == setting.volts and is_done_with(progress, pin, pin.levels[..level_at])
       }
   }
 }
 
-// At each of these levels, each of the pin's polarities has had exactly its count.
-pub spec fn has_had(progress: Progress, pin: Pin, levels: [Volts]) -> Bool {
+// Each of these levels has had all its discharges, unless the pin is to be spared it.
+pub spec fn is_done_with(progress: Progress, pin: Pin, levels: [Volts]) -> Bool {
   every volts in levels {
-    every polarity in pin.polarities {
-      tally = progress.tally(Setting { pin: pin.name, volts, polarity })
-      tally.passed + tally.glitched + tally.reset == pin.count
-    }
+    has_had(progress, pin, volts) or is_spared(progress, pin, volts)
+  }
+}
+
+// At this level, each of the pin's polarities has had exactly its count.
+pub spec fn has_had(progress: Progress, pin: Pin, volts: Volts) -> Bool {
+  every polarity in pin.polarities {
+    tally = progress.tally(Setting { pin: pin.name, volts, polarity })
+    tally.passed + tally.glitched + tally.reset == pin.count
   }
 }
 

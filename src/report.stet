@@ -35,7 +35,7 @@ pub fn outcome(progress: Progress, pin: Pin) -> Outcome {
 }
 
 fn is_finished(progress: Progress, pin: Pin) -> Bool {
-  claim result == has_had(progress, pin, pin.levels)
+  claim result == every volts in pin.levels { has_had(progress, pin, volts) }
 
   not any_tally(progress, pin, tally => tally.fired() != pin.count)
 }
@@ -126,6 +126,7 @@ fn for_pin(progress: Progress, pin: Pin) -> Text {
   var heading = "Pin {pin.name} (maximum {pin.max_volts} V): {worst.name}"
   if worst is not :unfinished and not is_finished(progress, pin) { heading.add(", unfinished") }
 
+  skips = progress.skips(pin)
   var rows: List<List<Text>> = [["level", "polarity", "fired", "passed", "glitched", "reset"]]
   for volts in pin.levels {
     for polarity in pin.polarities {
@@ -142,6 +143,7 @@ fn for_pin(progress: Progress, pin: Pin) -> Text {
       var marks = List<Text>()
       if tally.by_hand > 0 { marks.push("{tally.by_hand} entered by hand") }
       if tally.not_fired > 0 { marks.push("{tally.not_fired} settled as not fired") }
+      if tally.fired() < pin.count and skips.cover(volts) { marks.push("skipped") }
       if not marks.is_empty() { row.push("({marks.join(", ")})") }
       rows.push(row)
     }

@@ -31,7 +31,7 @@ pub fn carry_on(edit run: Run, edit refusal: Text?) fails Stop | io.Error {
   // Nothing is fired once the device is known to have reset.
   claim before Gun.fire(_) { Gun.read_back never returned :state(:reset) }
 
-  // It only succeeds once the whole plan has been counted.
+  // It only succeeds once the whole plan has been counted or skipped.
   claim run.state.progress.plan == (old run).state.progress.plan
   claim if succeeds { run.state.progress.next() is none }
 
