@@ -30,6 +30,9 @@ None.
 - `move` prints nothing. It's refused if GUN_URL is unset or invalid, or the folder has no run or is
   in use. It ties a run to its address even if that hasn't tried to fire yet.
 - A pin whose remaining discharges are all skipped has nothing left to fire, so `give-up` refuses it.
+- A `give-up` that can't be saved exits with 2, and may still have taken effect. Repeating it makes
+  sure: the pin is given up for good if that succeeds, or says that nothing is left.
+- A pin's name may start with a dash. One named `-h`, `--help` or `--` has to follow `--` in `give-up`.
 - A reset stops the run with exit code 3 even if it leaves nothing to fire. The resume then gives
   the verdict.
 - If the controller's reason quotes GUN_URL's query, that's printed as `...`.

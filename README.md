@@ -31,9 +31,14 @@ guess. Say what you saw with `esd settle FOLDER RESULT`, where RESULT is `passed
 command that got the refusal says so, with its reason. Only that command does: a refusal isn't saved,
 so no later `resume`, `settle` or `report` repeats it.
 
+`esd give-up FOLDER PIN` skips all that pin's remaining discharges for good, whether or not it has
+been started. It needs no GUN_URL, sends no request and prints nothing. It's refused if the plan has
+no such pin, the pin has nothing left to fire, any shot is pending, or the folder has no run or is
+in use.
+
 | Exit code | Meaning |
 |-|-|
-| 0 | Every pin met its criterion, or `check`, `settle` or `move` succeeded |
+| 0 | Every pin met its criterion, or `check`, `settle`, `move` or `give-up` succeeded |
 | 1 | The run has ended, and some pin didn't meet its criterion. From `report`, it may also be unfinished |
 | 2 | A problem with the command, the plan, the folder or the address. Nothing was fired |
 | 3 | Stopped because the device reset |
@@ -85,6 +90,7 @@ line such as `Criterion B: failed at 6000 V. Withstood 4000 V.`
   planned discharges are counted, and otherwise `undecided`.
 - The level withstood is the highest such that it, and every level of lower voltage, has had all its
   discharges with no failure.
+- If you gave the pin up, the line ends with `Given up.`
 
 ## The controller's API
 

@@ -39,6 +39,7 @@ claim never uses files except [
   saved_run.create,
   saved_run.open,
   saved_run.move,
+  saved_run.give_up,
   Run.set_pending,
   Run.settle,
 ]
@@ -78,7 +79,8 @@ type Command =
   | report(folder: cli.File)  // print a run's report so far
   // a shot in doubt: passed, glitched, reset, not-fired
   | settle(folder: cli.File, result: Observed, Limits)
-  | move(folder: cli.File)  // say that the run's bench is now at GUN_URL
+  | move(folder: cli.File)                       // say that the run's bench is now at GUN_URL
+  | give_up(folder: cli.File, pin: cli.AnyText)  // skip all of a pin's remaining discharges
 
 table Observed | verdict: Verdict? {
   passed       | :passed
@@ -178,6 +180,11 @@ fn move_run(folder: cli.File) -> Exit {
 
   (_, address) = find_controller(Limits {})
   saved_run.move(folder.path(), address)
+  :ok
+}
+
+fn give_up_pin(folder: cli.File, pin: cli.AnyText) -> Exit {
+  saved_run.give_up(folder.path(), pin.text())
   :ok
 }
 
@@ -288,6 +295,7 @@ fn perform(command: Command) -> Exit {
     :report(_) => show_report returned :ok
     :settle(_, _, _) => settle_shot returned :ok
     :move(_) => move_run returned :ok
+    :give_up(_, _) => give_up_pin returned :ok
   }
 
   match command {
@@ -297,10 +305,12 @@ fn perform(command: Command) -> Exit {
     :report(folder) => show_report(folder)
     :settle(folder, observed, limits) => settle_shot(folder, observed, limits)
     :move(folder) => move_run(folder)
+    :give_up(folder, pin) => give_up_pin(folder, pin)
   } catch failure {
     say(match failure {
       CannotStart(e) => e.message
       saved_run.CannotOpen(e) => e.reason
+      saved_run.NotGivenUp(reason) => "{reason.message}"
       runner.NotTaken(reason) => "{reason.message}"
       io.Error(e) => "{e}"
       settings.Invalid(e) => "{e}"

@@ -26,7 +26,11 @@ pub data Tally {
 
 pub fn Tally.fired(self) -> Int { @passed + @glitched + @reset }
 
-pub type Progress { pub readonly plan: Plan, tallies: Map<Setting, Tally> }
+pub type Progress {
+  pub readonly plan: Plan,
+  tallies: Map<Setting, Tally>,
+  pub readonly given_up: Set<PinName> = Set(),
+}
   claim every pin in @plan.pins {
     every volts in pin.levels { follows_plan(@tallies, pin, volts) }
   }
@@ -91,26 +95,29 @@ pub spec fn has_failed(progress: Progress, pin: Pin, volts: Volts) -> Bool {
 
 // The levels at which a pin's remaining discharges are skipped. This is worked out from the counts,
 // so no crash can save a failure without its skips.
-pub type Skips = nothing | from_level(Volts)
+pub type Skips = nothing | from_level(Volts) | everything
 
 pub fn Skips.cover(self, volts: Volts) -> Bool {
   match self {
     :nothing => false
     :from_level(lowest) => volts >= lowest
+    :everything => true
   }
 }
 
 pub fn Progress.skips(self, pin: Pin) -> Skips {
   claim every volts in pin.levels { result.cover(volts) == is_spared(self, pin, volts) }
 
+  if @given_up.has(pin.name) { return :everything }
   if pin.stop_on_failure and @lowest_failure(pin) is some(volts) { return :from_level(volts) }
   :nothing
 }
 
 // The pin is to get no more discharges at this level.
 pub spec fn is_spared(progress: Progress, pin: Pin, volts: Volts) -> Bool {
-  pin.stop_on_failure
-    and any level in pin.levels { level <= volts and has_failed(progress, pin, level) }
+  progress.given_up.has(pin.name)
+    or (pin.stop_on_failure
+      and any level in pin.levels { level <= volts and has_failed(progress, pin, level) })
 }
 
 // Returns the setting of the next discharge, or none if nothing is left.
@@ -140,6 +147,14 @@ pub fn Progress.next(self) -> Setting? {
   }
 
   none
+}
+
+// Whether the pin has a discharge that's neither counted nor skipped.
+pub fn Progress.has_more(self, pin: Pin) -> Bool {
+  skips = @skips(pin)
+  pin.levels.any(
+    volts => not skips.cover(volts) and next_polarity(@tallies, pin, volts) is not none
+  )
 }
 
 // The setting is for one of the plan's pins, and isn't above that pin's maximum.
@@ -279,6 +294,9 @@ pub fn Progress.mark_not_fired(edit self) {
   due = @next() else panic("a discharge is due")
   @tallies.get_or_insert(due, Tally {}).not_fired += 1
 }
+
+// Skips all the pin's remaining discharges, for good.
+pub fn Progress.give_up(edit self, name: PinName) { @given_up.add(name) }
 
 // Counting the discharge that was due keeps each level to its plan.
 proof fn stays_in_order(

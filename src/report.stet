@@ -161,5 +161,6 @@ fn criterion_line(progress: Progress, pin: Pin) -> Text {
   }
 
   withstood = level_withstood(progress, pin).map(volts => "{volts} V") else "no level"
-  "Criterion {pin.criterion.letter}: {judgment}. Withstood {withstood}."
+  ending = if progress.given_up.has(pin.name) { " Given up." } else { "" }
+  "Criterion {pin.criterion.letter}: {judgment}. Withstood {withstood}.{ending}"
 }

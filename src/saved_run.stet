@@ -93,6 +93,34 @@ pub fn move(folder: Path, address: Address) {
   run.save(run.state)
 }
 
+// Why a pin wasn't given up.
+pub table NotGivenUp | message: Str {
+  no_such_pin        | "the run's plan has no such pin"
+  shot_pending       | "a shot isn't counted yet. Resume the run or settle that shot first"
+  nothing_left       | "that pin has nothing left to fire"
+}
+
+// Skips all that's left of a pin. This needs no bench, so the run keeps its address, or stays free.
+pub fn give_up(folder: Path, name: Str) {
+  _lock = lock_folder(folder)
+  state = load(folder)
+  pin = state.progress.plan.pins.first_where(pin => pin.name == name)
+    else fail NotGivenUp.no_such_pin
+
+  // A pending shot is for the discharge that's due, and giving up could change which that is.
+  if state.pending is not none { fail NotGivenUp.shot_pending }
+  if not state.progress.has_more(pin) {
+    // An earlier give-up may have been cut off just after it replaced the file. A power cut mustn't
+    // undo that, once the engineer has been told that nothing is left.
+    io.sync(folder)
+    fail NotGivenUp.nothing_left
+  }
+
+  var progress = copy state.progress
+  progress.give_up(pin.name)
+  io.save(state_file(folder), json.encode(State { ..state, progress }))
+}
+
 // Reads the state as it was last saved, even while the run goes on.
 pub fn load(folder: Path) -> State {
   json.decode_saved<State>(io.read(state_file(folder))) catch json.Error(e) {
