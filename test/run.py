@@ -75,6 +75,8 @@ assert len(finish(start("check", "large.json"), 0).splitlines()) == 5000
 assert finish(start("run", "large.json", "large"), 3).count("Pin P") == 5000
 assert len(gun.fired) == 14
 assert finish(start("move", "large"), 0) == ""
+assert finish(start("give-up", "large", "P4999"), 0) == ""
+assert finish(start("report", "large"), 1).count("(skipped)") == 8
 
 # An abort disarms the gun even if standard error is full, as when it goes to a pager.
 reader, writer = os.pipe()
@@ -91,6 +93,18 @@ time.sleep(0.1)
 process.send_signal(signal.SIGTERM)
 finish(process, -signal.SIGTERM)
 assert len(gun.fired) == 14 and gun.armed is None, gun.armed
+
+# One pin stops at a glitch, and is then fired at a lower level. Another is given up after a reset.
+gun.verdicts.update({15: "glitched", 17: "reset"})
+pin = {"max_volts": 8000, "levels": [4000, 8000, 2000], "polarities": ["positive"], "count": 1}
+pins = [{"name": "A", "stop_on_failure": True, **pin}, {"name": "-VB", "criterion": "B", **pin}]
+pathlib.Path("skips.json").write_text(json.dumps({"pins": pins}))
+finish(start("run", "skips.json", "skips"), 3)
+assert finish(start("give-up", "skips", "-VB"), 0) == ""
+report = finish(start("resume", "skips.json", "skips"), 1)
+assert [(s["pin"], s["volts"]) for _, s in gun.fired[14:]] == [("A", 4000), ("A", 2000), ("-VB", 4000)]
+assert "Criterion A: failed at 4000 V. Withstood 2000 V.\n" in report, report
+assert "Criterion B: failed at 4000 V. Withstood no level. Given up.\n" in report, report
 
 times = [at for at, _ in gun.fired]
 assert all(later - earlier >= 1 for earlier, later in zip(times, times[1:])), times
