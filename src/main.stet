@@ -34,6 +34,10 @@ claim never uses Run.settle except [runner.settle_pending, runner.settle_by_hand
 claim never uses runner.settle_by_hand except [settle_shot]
 claim never uses Run.set_pending except [runner.attempt]
 
+// Only the engineer gives a pin up.
+claim never uses progress.Progress.give_up except [saved_run.give_up]
+claim never uses saved_run.give_up except [give_up_pin]
+
 claim never uses files except [
   files.read,
   saved_run.create,
@@ -184,6 +188,10 @@ fn move_run(folder: cli.File) -> Exit {
 }
 
 fn give_up_pin(folder: cli.File, pin: cli.AnyText) -> Exit {
+  claim never uses network
+  claim before saved_run.give_up(_, name) { name == pin.text() }
+  claim (succeeds and result is :ok) == saved_run.give_up returned _
+
   saved_run.give_up(folder.path(), pin.text())
   :ok
 }
@@ -289,6 +297,7 @@ fn explain(stop: Stop) -> (Exit, Text) {
 
 fn perform(command: Command) -> Exit {
   claim if command is not :move(_) { move_run never called }
+  claim if command is not :give_up(_, _) { give_up_pin never called }
   claim (result is :ok) == match command {
     :check(_) => check_plan returned :ok
     :run(_, _, _) | :resume(_, _, _) => drive returned :ok

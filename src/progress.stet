@@ -151,6 +151,8 @@ pub fn Progress.next(self) -> Setting? {
 
 // Whether the pin has a discharge that's neither counted nor skipped.
 pub fn Progress.has_more(self, pin: Pin) -> Bool {
+  claim if @plan.pins.has(pin) { result == not is_done_with(self, pin, pin.levels) }
+
   skips = @skips(pin)
   pin.levels.any(
     volts => not skips.cover(volts) and next_polarity(@tallies, pin, volts) is not none
@@ -223,7 +225,7 @@ pub spec fn is_counted(
   verdict: Verdict?,
   by_hand: Bool,
 ) -> Bool {
-  every setting: Setting {
+  identical(after.given_up, before.given_up) and every setting: Setting {
     was = before.tally(setting)
     now = after.tally(setting)
     added = if verdict is not none and before.next() == setting { 1 } else { 0 }
@@ -236,9 +238,9 @@ pub spec fn is_counted(
   }
 }
 
-// No result or mark that had been counted has been lost or changed.
+// No result or mark that had been counted has been lost or changed, and the same pins are given up.
 pub spec fn keeps_results(before: Progress, after: Progress) -> Bool {
-  every setting: Setting {
+  identical(after.given_up, before.given_up) and every setting: Setting {
     was = before.tally(setting)
     now = after.tally(setting)
     now.passed >= was.passed
@@ -296,7 +298,20 @@ pub fn Progress.mark_not_fired(edit self) {
 }
 
 // Skips all the pin's remaining discharges, for good.
-pub fn Progress.give_up(edit self, name: PinName) { @given_up.add(name) }
+pub fn Progress.give_up(edit self, name: PinName) {
+  claim is_given_up(old self, self, name)
+
+  @given_up.add(name)
+}
+
+// This pin has been added to those that are given up, and nothing else has changed.
+pub spec fn is_given_up(before: Progress, after: Progress, name: Str) -> Bool {
+  identical(after.plan, before.plan)
+    and identical(after.tallies, before.tallies)
+    and every other: PinName {
+      after.given_up.has(other) == (other == name or before.given_up.has(other))
+    }
+}
 
 // Counting the discharge that was due keeps each level to its plan.
 proof fn stays_in_order(

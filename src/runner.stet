@@ -4,7 +4,8 @@ import rate_limit
 import system
 import ./gun { Gun, ShotId }
 import ./progress {
-  Progress, Setting, Verdict, is_counted, is_in_order, is_safe, keeps_results, shows_glitch,
+  Progress, Setting, Verdict, is_allowed, is_counted, is_in_order, is_safe, keeps_results,
+  shows_glitch,
 }
 import ./saved_run { Pending, Run }
 
@@ -27,6 +28,10 @@ pub fn carry_on(edit run: Run, edit refusal: Text?) fails Stop | io.Error {
   // The gun is never set or armed above a pin's maximum.
   claim before Gun.set_level(setting) { is_safe((old run).state.progress.plan, setting) }
   claim before Gun.arm(setting) { is_safe((old run).state.progress.plan, setting) }
+
+  // Nor is it set or armed for a discharge that was already skipped when this command began.
+  claim before Gun.set_level(setting) { is_allowed((old run).state.progress, setting) }
+  claim before Gun.arm(setting) { is_allowed((old run).state.progress, setting) }
 
   // Nothing is fired once the device is known to have reset.
   claim before Gun.fire(_) { Gun.read_back never returned :state(:reset) }
@@ -78,6 +83,9 @@ fn attempt(edit run: Run, setting: Setting, edit refusal: Text?) -> Text? {
   // No pin or level is fired at before those that come earlier in the plan are finished.
   claim before Gun.set_level(asked) { asked == setting }
   claim before Gun.fire(_) { is_in_order((old run).state.progress, setting) }
+
+  // No pin is fired at once it's given up, or at or above a failure that it stops on.
+  claim before Gun.fire(_) { is_allowed((old run).state.progress, setting) }
 
   // The controller confirms the level, and then arms the shot at that level, before it's fired.
   claim before Gun.arm(_) { last Gun.set_level(setting) returned :now_at(setting) }

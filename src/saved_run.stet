@@ -3,7 +3,7 @@ import io
 import json { Json }
 import ./gun { Address, ShotId }
 import ./plan { Plan }
-import ./progress { Progress, Setting, Tally, Verdict, is_counted }
+import ./progress { Progress, Setting, Tally, Verdict, is_counted, is_done_with, is_given_up }
 
 // A shot for the discharge that's due, which may have fired but hasn't been counted.
 pub data Pending {
@@ -40,10 +40,11 @@ fn lock_folder(folder: Path) -> io.Lock {
 }
 
 pub fn create(folder: Path, plan: Plan, address: Address) -> Run {
-  // A new run has this plan and no results.
+  // A new run has this plan and no results, and no pin is given up.
   claim if succeeds {
     result.state.progress.plan == plan
       and result.state.pending is none
+      and result.state.progress.given_up.is_empty()
       and every setting: Setting { result.state.progress.tally(setting) == Tally {} }
   }
 
@@ -102,6 +103,25 @@ pub table NotGivenUp | message: Str {
 
 // Skips all that's left of a pin. This needs no bench, so the run keeps its address, or stays free.
 pub fn give_up(folder: Path, name: Str) {
+  // That pin is given up, durably, and nothing else changes.
+  claim before load(_) { lock_folder(folder) returned _ }
+  claim before save_state(path, changed) {
+    last load(folder) returned state
+      and identical(path, folder)
+      and is_given_up(state.progress, changed.progress, name)
+      and identical(changed, State { ..state, progress: changed.progress })
+  }
+
+  claim if succeeds { save_state returned _ }
+
+  // It's refused, with nothing saved, just when a shot is pending or no such pin has anything left.
+  claim every load(_) returned state {
+    save_state called
+      == (state.pending is none and any pin in state.progress.plan.pins {
+        pin.name == name and not is_done_with(state.progress, pin, pin.levels)
+      })
+  }
+
   _lock = lock_folder(folder)
   state = load(folder)
   pin = state.progress.plan.pins.first_where(pin => pin.name == name)
@@ -118,7 +138,18 @@ pub fn give_up(folder: Path, name: Str) {
 
   var progress = copy state.progress
   progress.give_up(pin.name)
-  io.save(state_file(folder), json.encode(State { ..state, progress }))
+  save_state(folder, State { ..state, progress })
+}
+
+fn save_state(folder: Path, state: State) {
+  claim if succeeds {
+    last io.save(path, contents, durable) returned _
+      and path == state_file(folder)
+      and json.spells(contents, state)
+      and durable
+  }
+
+  io.save(state_file(folder), json.encode(state))
 }
 
 // Reads the state as it was last saved, even while the run goes on.
@@ -140,7 +171,7 @@ spec fn Run.is_saved(self) -> Bool {
 // The address goes in the same save as the shot, so no crash can leave a shot without its bench.
 fn Run.save(edit self, take changed: State) {
   state = State { ..changed, address: @address }
-  io.save(state_file(@folder), json.encode(state))
+  save_state(@folder, state)
   @state = state
 }
 
