@@ -32,9 +32,9 @@ command that got the refusal says so, with its reason. Only that command does: a
 so no later `resume`, `settle` or `report` repeats it.
 
 `esd give-up FOLDER PIN` skips all that pin's remaining discharges for good, whether or not it has
-been started. It needs no GUN_URL, sends no request and prints nothing. It's refused if the plan has
-no such pin, the pin has nothing left to fire, any shot is pending, or the folder has no run or is
-in use.
+been started. It needs no GUN_URL, sends no request and prints nothing. Counts, marks and the run's
+address stay as they were. It's refused if the plan has no such pin, the pin has nothing left to
+fire, any shot is pending, or the folder has no run or is in use.
 
 | Exit code | Meaning |
 |-|-|
@@ -122,7 +122,7 @@ and assume that it isn't aborted and that its output can be written.
 - Between arming and firing, it pauses a rate limiter for a second, waits for a turn, and saves the
   shot's id. It sends at most one fire request for each arming.
 - Pins and levels come in the plan's order. It fires only at a setting that the plan lists, once
-  every earlier pin, and every earlier level of that pin, has all its discharges counted.
+  every earlier pin, and every earlier level of that pin, has all its discharges counted or skipped.
 - Once a command has read back a reset, it fires nothing more.
 - A run that has armed the gun asks to disarm it afterward, whether it finishes or stops. After
   each arming, it prints nothing of its own until it has fired or asked to disarm.
@@ -136,7 +136,8 @@ and assume that it isn't aborted and that its output can be written.
 - `move` changes nothing but the address, and sends no request.
 
 **Proved, of counting**
-- A new run starts with no results, and a resume loses no result or mark that it loaded.
+- A new run starts with no results and no pin given up. A resume loses no result or mark that it
+  loaded, and leaves the same pins given up.
 - The runner goes on from a shot only once it has counted it and saved that, or the controller says
   that it was canceled. If the run stops before then, the shot stays pending.
 - A shot is counted with the result that the controller read back for it, on the setting that it
@@ -144,33 +145,48 @@ and assume that it isn't aborted and that its output can be written.
 - A confirmation, a shot's id and a result are what the controller's 200 response holds. Only a 404
   is taken to mean that it doesn't know a shot.
 - The counts never exceed the plan or break its order of polarities, and a run only finishes when
-  each polarity has exactly its count.
+  each polarity has exactly its count, apart from what's skipped.
 - `settle` counts the pending shot and no other, with the result that you gave, as entered by hand.
   `not-fired` adds one mark to that shot's setting and counts nothing. A `settle` that's refused
   changes nothing, and a shot that the controller settles gets no mark.
 - `settle` takes your word just when the controller says that it doesn't know the shot, or calls it
   canceled when it's saved as having fired. It never takes `not-fired` for a shot that's saved so.
 
+**Proved, of skipping**
+- The runner never fires at a pin that's given up. If a pin stops on failure, it never fires at or
+  above a level where a failure is counted, whether that came from the controller or by hand.
+- A run skips no other discharge.
+- Only `give-up` gives a pin up. It saves the run with that pin given up and nothing else changed,
+  and sends no request. Once it has read the run, it refuses just when a shot is pending, or the
+  plan has no such pin with anything left to fire.
+
 **Proved, of the verdict**
 - A pin's outcome is "passed" exactly when all its planned discharges are counted as passed. It's
   "reset" if any is counted as a reset, and otherwise "glitched" if any is counted as a glitch.
+- A pin has met its criterion exactly when all its planned discharges are counted and none is a
+  failure. If any is, it has failed at the lowest level that had one.
+- The level withstood is the highest that, along with every lower one, has had all its discharges
+  with no failure. If any level is like that, one is given.
 - `report`, and a `run` or `resume` that reaches the end of the plan, exit with 0 exactly when every
-  discharge in the plan is counted as passed. A run that stops early never exits with 0, and nor
-  does one that has read back a glitch or a reset.
+  pin has met its criterion. A run that stops early never exits with 0, and nor does one that has
+  read back a reset. One that has read back a glitch can only if a glitch is counted on a pin under
+  criterion B.
 
 **Checked at run time:** a plan and a saved run are checked against their rules as they're read.
 
 **Only tested**
 - That the gun's real discharges are a second apart and match the counts, with the right results,
   across lost, late and refused requests, kills, power cuts and clock changes.
+- That a failure's skips and a give-up last through kills, power cuts and a failing disk.
 - All that happens after an abort, and when two commands run at once.
 - That the gun really ends up disarmed or you're warned, and that you're told of a reset before a
   resume goes on from it.
 - That you're told of each refusal to fire, with its reason.
 - How addresses are compared, that a query is never saved or printed, that no redirect is followed,
-  and that a run which was saved without an address still opens.
+  and that a run which was saved without an address, or before pins had criteria, still opens.
 - The HTTP requests' paths, bodies, retries and rate, including from one command to the next, and
   that a saved run reads back as it was.
 - The report's text, including its marks. It's compared with what a fake gun saw, through generated
-  glitches, resets, signals, controller restarts and settled shots.
+  glitches, resets, signals, controller restarts and settled shots. The `skipped` marks and each
+  pin's last line are compared with a model, on generated plans, failures and give-ups.
 - Which of the exit codes 2 to 5 a stop gives.
