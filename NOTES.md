@@ -1,7 +1,10 @@
 # Notes
 
 ## Open questions
-None.
+- What should happen when the margin raises a level above its pin's `max_volts`, as 10% does to
+  8000 V on a pin whose maximum is 8000 V? The ticket raises every level, but rule 5 forbids that
+  discharge. For now the plan is refused. Capping the level would report a margin that wasn't
+  tested, and raising the maximum could damage the pin.
 
 ## Rules that must always hold
 1. Two discharges are never less than a second apart, even across retries and resumes.
@@ -10,7 +13,7 @@ None.
    or resume adds a discharge or skips one.
 3. For each pin and level, the polarities come in the order that the plan gives.
 4. The gun never fires at a level that the controller hasn't confirmed.
-5. No pin gets more than its maximum voltage.
+5. No pin gets more than its maximum voltage, whatever the margin.
 6. Nothing more is fired after the device resets or I abort, until I resume.
 7. The report shows what happened. It never calls a pin passed unless all its discharges passed.
 8. Once a run belongs to an address, it sends nothing to any other until I move it.
@@ -20,10 +23,15 @@ None.
 11. A pin that I gave up gets no more discharges at all, even across crashes and resumes.
 12. The report never says that a pin met its criterion, or withstood a level, unless the counted
     discharges show it.
+13. A run keeps one margin from start to end, and no resume adds it a second time.
+14. The report shows the voltages that were really fired.
 
 ## Other rules
 - A plan is refused if it repeats a pin, a level or a polarity, has an empty list or an unknown
   field, or has a pin name that's blank or unprintable.
+- A plan's `margin_percent`, a whole number from 0 to 100, raises every level, rounded up to a whole
+  volt. The raised level is the one that's fired and shown. A margin other than 0 heads `check` and
+  every report. Changing it changes the plan, even if the raised levels stay the same.
 - `run` refuses a folder that already has a run, and `resume` refuses a plan that has changed.
 - A run that was saved with no address belongs to that of its next attempt to fire, `move` or
   settled shot, whether I settle it or a resume reads it back.
