@@ -3,7 +3,6 @@ import cli
 import client
 import error
 import io
-import json
 import settings
 import sockets
 import system
@@ -114,9 +113,8 @@ data CannotStart { message: Text }
 fn say(message: Str) { Log.line("esd: {system.unquoted_line(message)}") }
 
 fn read_plan(file: cli.File) -> Plan {
-  plan.parse(io.read(file.path())) catch json.Error(e) {
-    fail CannotStart { message: "the plan isn't valid: {e}" }
-  }
+  source = io.read(file.path())
+  plan.parse(source) catch e { fail CannotStart { message: "the plan isn't valid: {e}" } }
 }
 
 fn find_controller(limits: Limits) -> (gun.Controller, gun.Address) {

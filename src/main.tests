@@ -1612,6 +1612,124 @@ test "a pin that's given up as a resume starts gets no discharge, unless that's 
   })
 }
 
+// ## A margin
+
+fn with_margin(source: Str, percent: Str) -> Text {
+  source.replace(`"pins"`, "\"margin_percent\": {percent}, \"pins\"")
+}
+
+fn check_without_gun(source: Str) -> CommandResult {
+  var checked = CommandResult {}
+  scenarios.run(main, autostart: false, files: [("plan.json", source.bytes)], () => {
+    checked = run_command("check plan.json")
+  })
+
+  checked
+}
+
+test "check gives the margin and the raised levels, unless the margin is 0" {
+  source = `
+    {"pins": [
+      {"name": "VBUS", "max_volts": 10000, "levels": [4000, 8000], "count": 10,
+       "polarities": ["positive", "negative"]},
+      {"name": "D+", "max_volts": 4000, "levels": [2000, 251], "polarities": ["negative"],
+       "count": 5, "criterion": "B", "stop_on_failure": true}
+    ]}
+    `
+  expect check_without_gun(with_margin(source, "10")) == CommandResult {
+    stdout: """
+      Levels include a margin of 10%.
+      VBUS: 10 positive and 10 negative, alternating, at 4400, 8800 V
+      D+: 5 negative, alternating, at 2200, 277 V, criterion B, stops on failure
+
+      """,
+  }
+
+  unclosed = source.trim().trim_suffix("\}")
+  expect check_without_gun(unclosed + `, "margin_percent": 0}`) == CommandResult {
+    stdout: """
+      VBUS: 10 positive and 10 negative, alternating, at 4000, 8000 V
+      D+: 5 negative, alternating, at 2000, 251 V, criterion B, stops on failure
+
+      """,
+  }
+}
+
+const shell_plan = `
+  {"pins": [{"name": "shell", "max_volts": 15000, "levels": [1, 2, 6000],
+    "polarities": ["positive"], "count": 1}]}
+  `
+
+test "check takes the smallest margin and the largest" {
+  (percent, levels) = each(("1", "2, 3, 6060"), ("100", "2, 4, 12000"))
+  expect check_without_gun(with_margin(shell_plan, percent)) == CommandResult {
+    stdout: "Levels include a margin of {percent}%.\n"
+      + "shell: 1 positive, alternating, at {levels} V\n",
+  }
+}
+
+test "check refuses any other margin" {
+  checked = check_without_gun(with_margin(shell_plan, each("101", "-10", "2.5")))
+  expect checked.exit_code == 2 and checked.stdout == ""
+  expect checked.stderr.contains("margin_percent")
+}
+
+test "a margin that takes any pin above its maximum never reaches the controller" {
+  on_bench(() => {
+    since = checkpoint()
+    roomy = demo_plan.utf8_lossy().replace(`"max_volts": 8000`, `"max_volts": 8800`)
+    write_file("plan.json", with_margin(roomy, "10"))
+    expect run_command(each("check plan.json", "run plan.json out")) == CommandResult {
+      exit_code: 2,
+      stderr: "esd: the plan isn't valid: "
+        + "margin_percent raises D+ from 2000 V to 2200 V, above its max_volts of 2000\n",
+    }
+
+    expect since.outgoing_calls("").is_empty() and read_file("out/run.json") is none
+  })
+}
+
+// A run as it was saved before plans had a margin.
+const run_before_margins = `
+  {"progress":{"plan":{"pins":[
+    {"name":"VBUS","max_volts":8000,"levels":[2000,4000],"polarities":["positive","negative"],
+     "count":1,"sequence":"alternating","criterion":"B","stop_on_failure":true},
+    {"name":"D+","max_volts":4000,"levels":[2000],"polarities":["positive"],
+     "count":1,"sequence":"alternating","criterion":"A","stop_on_failure":false}]},
+   "tallies":[
+    [{"pin":"VBUS","volts":2000,"polarity":"positive"},
+     {"passed":0,"glitched":1,"reset":0,"by_hand":0,"not_fired":0}],
+    [{"pin":"VBUS","volts":2000,"polarity":"negative"},
+     {"passed":1,"glitched":0,"reset":0,"by_hand":0,"not_fired":0}],
+    [{"pin":"VBUS","volts":4000,"polarity":"positive"},
+     {"passed":0,"glitched":0,"reset":1,"by_hand":0,"not_fired":0}]],
+   "given_up":["D+"]},"address":null}
+  `
+
+test "a run from before margins opens with none" {
+  scenarios.run(main, autostart: false, () => {
+    write_file("unit1/run.json", run_before_margins)
+    expect run_command("report unit1") == CommandResult {
+      exit_code: 1,
+      stdout: """
+        Pin VBUS (maximum 8000 V): reset, unfinished
+         level  polarity   fired  passed  glitched  reset
+        2000 V  positive  1 of 1       0         1      0
+        2000 V  negative  1 of 1       1         0      0
+        4000 V  positive  1 of 1       0         0      1
+        4000 V  negative  0 of 1       0         0      0  (skipped)
+        Criterion B: failed at 4000 V. Withstood 2000 V.
+
+        Pin D+ (maximum 4000 V): unfinished
+         level  polarity   fired  passed  glitched  reset
+        2000 V  positive  0 of 1       0         0      0  (skipped)
+        Criterion A: undecided. Withstood no level. Given up.
+
+        """,
+    }
+  })
+}
+
 // ## A model
 // The report is compared with what the bench saw, through any mix of results and interruptions.
 

@@ -3,6 +3,7 @@ import json { Json }
 
 pub type Volts = Int where it >= 1
 pub type Count = Int where it >= 1
+pub type Percent = Int where 0 <= it <= 100
 
 pub type PinName = Text
   where not it.is_blank(), "can't be blank",
@@ -37,7 +38,9 @@ pub data Pin {
     not polarities.is_empty(), "has no polarities",
     polarities.size <= 2 and are_distinct(polarities), "lists a polarity twice"
 
-pub data Plan { pins: List<Pin> }
+// `parse` adds the margin to the file's levels, so from then on, even in a saved run, they're the
+// levels to fire.
+pub data Plan { pins: List<Pin>, margin_percent: Percent = 0 }
   where not pins.is_empty(), "has no pins",
     are_distinct(pins.map(pin => pin.name)), "lists a pin twice"
 
@@ -50,11 +53,45 @@ fn are_distinct<T: Equal>(items: [T]) -> Bool {
 }
 
 // Unknown fields are refused, so that a misspelled one can't silently change the test.
-pub fn parse(source: [u8]) -> Plan { json.decode_strict<Plan>(source) }
+pub fn parse(source: [u8]) -> Plan {
+  written = json.decode_strict<Plan>(source)
+  if written.margin_percent == 0 { return written }
+
+  Plan { ..written, pins: written.pins.map(pin => pin.with_margin(written.margin_percent)) }
+}
+
+// The margin would take a level above its pin's maximum.
+pub data AboveMaximum { pin: PinName, volts: Volts, raised: i128, max_volts: Volts }
+
+pub AboveMaximum is Shown {
+  fn text(self) -> Text {
+    "margin_percent raises {@pin} from {@volts} V to {@raised} V, "
+      + "above its max_volts of {@max_volts}"
+  }
+}
+
+fn Pin.with_margin(self, percent: Percent) -> Pin {
+  var levels = List<Volts>()
+  for volts in @levels {
+    raised = (i128(volts) * (100 + percent) + 99) / 100
+    if raised > @max_volts {
+      fail AboveMaximum { pin: @name, volts, raised, max_volts: @max_volts }
+    }
+
+    levels.push(Int(raised))
+  }
+
+  Pin { ..self, levels }
+}
+
+// The line that heads a summary or a report, if there's a margin.
+pub fn Plan.margin_line(self) -> Text? {
+  if @margin_percent == 0 { none } else { "Levels include a margin of {@margin_percent}%.\n" }
+}
 
 // Describes the plan, with a line for each pin.
 pub fn Plan.summary(self) -> Text {
-  var summary = ""
+  var summary = @margin_line() else ""
   for pin in @pins {
     levels = pin.levels.map(volts => "{volts}").join(", ")
     polarities = pin.polarities.map(polarity => "{pin.count} {polarity.name}").join(" and ")
