@@ -1689,6 +1689,110 @@ test "a margin that takes any pin above its maximum never reaches the controller
   })
 }
 
+const two_levels = `
+  {"pins": [{"name": "VBUS", "max_volts": 8000, "levels": [2000, 4000],
+    "polarities": ["positive", "negative"], "count": 1}]}
+  `
+
+fn on_margin_of_20(story: fn()) {
+  on_bench(() => {
+    write_file("plan.json", with_margin(two_levels, "20"))
+    Peers.expected = [
+      "VBUS 2400 positive", "VBUS 2400 negative", "VBUS 4800 positive", "VBUS 4800 negative",
+    ]
+    story()
+  })
+}
+
+fn expect_resume_refused(source: Str) {
+  (since, saved) = (checkpoint(), read_file("out/run.json"))
+  write_file("other.json", source)
+  expect run_command("resume other.json out") == CommandResult {
+    exit_code: 2,
+    stderr: "esd: the plan has changed since this run began, so it needs a new run\n",
+  }
+
+  expect since.outgoing_calls("").is_empty() and read_file("out/run.json") == saved
+}
+
+test "a run fires the raised levels, and its report gives them and the margin" {
+  on_margin_of_20(() => {
+    run = run_command("run plan.json out")
+    expect run.exit_code == 0 and Peers.fired == Peers.expected
+    expect run.stderr.lines()[0] == "VBUS at 2400 V positive, discharge 1: passed"
+    expect run.stdout == """
+      Levels include a margin of 20%.
+
+      Pin VBUS (maximum 8000 V): passed
+       level  polarity   fired  passed  glitched  reset
+      2400 V  positive  1 of 1       1         0      0
+      2400 V  negative  1 of 1       1         0      0
+      4800 V  positive  1 of 1       1         0      0
+      4800 V  negative  1 of 1       1         0      0
+      Criterion A: met. Withstood 4800 V.
+
+      """
+    expect run_command("report out") == CommandResult { stdout: run.stdout }
+  })
+}
+
+test "a resume keeps the run's margin, and doesn't add it again" {
+  on_margin_of_20(() => {
+    Peers.verdicts[3] = "reset"
+    run = run_command("run plan.json out")
+    expect run.exit_code == 3 and run.stderr.contains("the device reset on VBUS at 4800 V positive")
+    expect run.stdout.starts_with("Levels include a margin of 20%.\n\nPin VBUS")
+
+    by_hand = two_levels.replace("2000, 4000", "2400, 4800")
+    for other in [with_margin(two_levels, "10"), by_hand, with_margin(by_hand, "20"), two_levels] {
+      expect_resume_refused(other)
+    }
+
+    resumed = run_command("resume plan.json out")
+    expect resumed.exit_code == 1 and Peers.fired == Peers.expected
+    expect resumed.stdout.ends_with("\nCriterion A: failed at 4800 V. Withstood 2400 V.\n")
+  })
+}
+
+test "a margin of 0 that's written out is no change" {
+  on_bench(() => {
+    write_file("plan.json", two_levels)
+    Peers.expected = [
+      "VBUS 2000 positive", "VBUS 2000 negative", "VBUS 4000 positive", "VBUS 4000 negative",
+    ]
+    Peers.verdicts[3] = "reset"
+    expect run_command("run plan.json out").exit_code == 3
+
+    write_file("plan.json", with_margin(two_levels, "0"))
+    resumed = run_command("resume plan.json out")
+    expect resumed.exit_code == 1 and Peers.fired == Peers.expected
+    expect resumed.stdout.starts_with("Pin VBUS")
+  })
+}
+
+test "another margin is a change, even if it rounds to the same levels" {
+  on_bench(() => {
+    low = two_levels.replace("2000, 4000", "1, 2")
+    write_file("plan.json", with_margin(low, "10"))
+    Peers.expected = ["VBUS 2 positive"]
+    Peers.verdicts[1] = "reset"
+    expect run_command("run plan.json out").exit_code == 3
+    expect_resume_refused(with_margin(low, "20"))
+  })
+}
+
+test "a run from before margins resumes with none, and can't be given one" {
+  on_vbus(3, () => {
+    write_old_run(two_counted, "null")
+    expect_resume_refused(with_margin(vbus_plan(3).replace("[4000]", "[2000]"), "100"))
+
+    write_file("plan.json", with_margin(vbus_plan(3), "0"))
+    resumed = run_command("resume plan.json out")
+    expect resumed.exit_code == 1 and resumed.stdout.starts_with("Pin VBUS")
+    expect Peers.fired == ["VBUS 4000 positive"]
+  })
+}
+
 // A run as it was saved before plans had a margin.
 const run_before_margins = `
   {"progress":{"plan":{"pins":[

@@ -118,7 +118,8 @@ pub fn all_met(progress: Progress) -> Bool {
 }
 
 pub fn for_every_pin(progress: Progress) -> Text {
-  progress.plan.pins.map(pin => for_pin(progress, pin)).join("\n")
+  pins = progress.plan.pins.map(pin => for_pin(progress, pin)).join("\n")
+  if progress.plan.margin_line() is some(line) { "{line}\n{pins}" } else { pins }
 }
 
 fn for_pin(progress: Progress, pin: Pin) -> Text {
