@@ -1781,6 +1781,77 @@ test "another margin is a change, even if it rounds to the same levels" {
   })
 }
 
+test "whatever fails in a run and its resume, the margin is added once, and reported as fired" {
+  set_time_limit(300s)
+  on_short_plan(() => {
+    // The first level is raised to what the file gives as the second, and that to the maximum.
+    doubled = with_margin(short_plan, "100").replace("[500]", "[125,250]").replace(":2", ":1")
+    write_file("plan.json", doubled)
+    Peers.expected = ["A 250 negative", "A 250 positive", "A 500 negative", "A 500 positive"]
+    simulate(() => for _ in 0..2 { _ = start_or_resume() })
+
+    run = start_or_resume()
+    wait(1m)  // Any request that was held up arrives in this time.
+    expect Peers.fired == Peers.expected
+    expect run.exit_code == 1 and run.stdout == """
+      Levels include a margin of 100%.
+
+      Pin A (maximum 500 V): glitched
+      level  polarity   fired  passed  glitched  reset
+      250 V  negative  1 of 1       1         0      0
+      250 V  positive  1 of 1       0         1      0
+      500 V  negative  1 of 1       1         0      0
+      500 V  positive  1 of 1       1         0      0
+      Criterion A: failed at 250 V. Withstood no level.
+
+      """
+  })
+}
+
+test "a margin lasts through a move, a settled shot, a skip and a give-up" {
+  on_bench(() => {
+    write_file(
+      "plan.json",
+      `
+        {"margin_percent": 10, "pins": [
+          {"name": "A", "max_volts": 9000, "levels": [4000, 8000, 251], "polarities": ["positive"],
+           "count": 1, "stop_on_failure": true},
+          {"name": "B", "max_volts": 9000, "levels": [2000], "polarities": ["negative"], "count": 1}
+        ]}
+        `,
+    )
+    Peers.expected = ["A 4400 positive", "A 277 positive"]
+    Peers.mishaps[1] = Mishap { does_fire: true, restarts: true }
+    run = run_command("run plan.json out")
+    expect run.exit_code == 5 and run.stderr.contains("the shot on A at 4400 V positive")
+    expect run.stdout.contains("A shot on A at 4400 V positive may have fired")
+
+    expect run_command("move out") == CommandResult {}
+    expect run_command("settle out glitched")
+      == CommandResult { stderr: "A at 4400 V positive, discharge 1: glitched\n" }
+    expect run_command("give-up out B") == CommandResult {}
+
+    resumed = run_command("resume plan.json out")
+    expect resumed.exit_code == 1 and Peers.fired == Peers.expected
+    expect resumed.stdout == """
+      Levels include a margin of 10%.
+
+      Pin A (maximum 9000 V): glitched, unfinished
+       level  polarity   fired  passed  glitched  reset
+      4400 V  positive  1 of 1       0         1      0  (1 entered by hand)
+      8800 V  positive  0 of 1       0         0      0  (skipped)
+       277 V  positive  1 of 1       1         0      0
+      Criterion A: failed at 4400 V. Withstood 277 V.
+
+      Pin B (maximum 9000 V): unfinished
+       level  polarity   fired  passed  glitched  reset
+      2200 V  negative  0 of 1       0         0      0  (skipped)
+      Criterion A: undecided. Withstood no level. Given up.
+
+      """
+  })
+}
+
 test "a run from before margins resumes with none, and can't be given one" {
   on_vbus(3, () => {
     write_old_run(two_counted, "null")

@@ -106,5 +106,17 @@ assert [(s["pin"], s["volts"]) for _, s in gun.fired[14:]] == [("A", 4000), ("A"
 assert "Criterion A: failed at 4000 V. Withstood 2000 V.\n" in report, report
 assert "Criterion B: failed at 4000 V. Withstood no level. Given up.\n" in report, report
 
+# The large plan again, with a margin that takes its top level to the maximum, through two resets.
+gun.verdicts.update({18: "reset", 20: "reset"})
+pin = {"max_volts": 8800, "levels": [251, 8000, 2000, 4000], "polarities": ["positive"], "count": 1}
+pins = [{"name": f"P{n}", **pin} for n in range(5000)]
+pathlib.Path("margin.json").write_text(json.dumps({"margin_percent": 10, "pins": pins}))
+assert finish(start("check", "margin.json"), 0).count("at 277, 8800, 2200, 4400 V\n") == 5000
+finish(start("run", "margin.json", "margin"), 3)
+report = finish(start("resume", "margin.json", "margin"), 3)
+assert [s["volts"] for _, s in gun.fired[17:]] == [277, 8800, 2200], gun.fired
+assert report.startswith("Levels include a margin of 10%.\n\nPin P0 ")
+assert [int(row.split()[0]) for row in report.splitlines() if "1 of 1" in row] == [277, 8800, 2200]
+
 times = [at for at, _ in gun.fired]
 assert all(later - earlier >= 1 for earlier, later in zip(times, times[1:])), times
