@@ -54,10 +54,43 @@ fn are_distinct<T: Equal>(items: [T]) -> Bool {
 
 // Unknown fields are refused, so that a misspelled one can't silently change the test.
 pub fn parse(source: [u8]) -> Plan {
+  // The plan is the file's, with the file's margin added once to every level.
+  claim if succeeds {
+    last json.decode_strict<Plan>(source) returned given
+      and result.margin_percent == given.margin_percent
+      and result.pins.size == given.pins.size
+      and every at, pin in given.pins { is_raised(pin, result.pins[at], given.margin_percent) }
+  }
+
+  // No pin is tested more gently than the file asks, or above the maximum that the file gives it.
+  claim if succeeds {
+    last json.decode_strict<Plan>(source) returned given and every at, pin in given.pins {
+      every i, volts in result.pins[at].levels { pin.levels[i] <= volts <= pin.max_volts }
+    }
+  }
+
+  // A plan that's otherwise valid is refused just when its margin doesn't fit.
+  claim every json.decode_strict<Plan>(_) returned given {
+    succeeds == every pin in given.pins { has_room(pin, given.margin_percent) }
+  }
+
   written = json.decode_strict<Plan>(source)
   if written.margin_percent == 0 { return written }
 
   Plan { ..written, pins: written.pins.map(pin => pin.with_margin(written.margin_percent)) }
+}
+
+// Each level is the first whole volt at or above the exact figure, and nothing else has changed.
+spec fn is_raised(before: Pin, after: Pin, percent: Percent) -> Bool {
+  identical(after, Pin { ..before, levels: after.levels })
+    and after.levels.size == before.levels.size
+    and every i, volts in before.levels {
+      100 * (after.levels[i] - 1) < volts * (100 + percent) <= 100 * after.levels[i]
+    }
+}
+
+spec fn has_room(pin: Pin, percent: Percent) -> Bool {
+  every volts in pin.levels { volts * (100 + percent) <= 100 * pin.max_volts }
 }
 
 // The margin would take a level above its pin's maximum.
@@ -71,6 +104,12 @@ pub AboveMaximum is Shown {
 }
 
 fn Pin.with_margin(self, percent: Percent) -> Pin {
+  claim succeeds == has_room(self, percent)
+  claim if succeeds { is_raised(self, result, percent) }
+
+  // No level is too large to raise, and no two become one.
+  claim never panics
+
   var levels = List<Volts>()
   for volts in @levels {
     raised = (i128(volts) * (100 + percent) + 99) / 100
