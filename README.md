@@ -79,6 +79,15 @@ under B only a reset is. Results entered by hand count alike. If the pin has
 in both polarities. Lower levels that come later in the plan are still fired. Changing either field
 changes the plan, so `resume` refuses it, but writing out a default is no change.
 
+To test harder than the levels say, put `"margin_percent"` beside `"pins"`. It's a whole number from
+0, the default, to 100. Every level is raised by that percentage and rounded up to a whole volt, so
+10 makes 4000 V into 4400 V, and 251 V into 277 V. The raised level is what's fired, and what's shown
+everywhere. With a margin, `check` and every report begin with a line such as
+`Levels include a margin of 10%.` `resume` refuses a changed margin, but writing out 0 is no change.
+
+**A margin doesn't raise `max_volts`.** A plan is refused if a raised level is above its pin's
+maximum, so 8000 V with a margin of 10 needs a `max_volts` of at least 8800.
+
 ## The report
 
 Each pin has a heading with the worst that happened to it, a row for each level and polarity, and a
@@ -127,6 +136,13 @@ and assume that it isn't aborted and that its output can be written.
 - A run that has armed the gun asks to disarm it afterward, whether it finishes or stops. After
   each arming, it prints nothing of its own until it has fired or asked to disarm.
 - Only the code for the gun's operations, which these rules are about, can reach the network.
+
+**Proved, of the margin**
+- Reading a plan raises each of its levels by its margin, once, rounded up to a whole volt, and
+  changes nothing else. No level is lowered, or ends up above the maximum that the file gives.
+- A plan that's otherwise valid is refused just when a raised level would be above its maximum.
+- A `run` or `resume` only fires if its run has exactly those levels and that margin. Counting a
+  shot, `move` and `give-up` change neither.
 
 **Proved, of the bench**
 - A command sends a request only for a run that it has just started, that has no address yet, or
@@ -183,10 +199,12 @@ and assume that it isn't aborted and that its output can be written.
   resume goes on from it.
 - That you're told of each refusal to fire, with its reason.
 - How addresses are compared, that a query is never saved or printed, that no redirect is followed,
-  and that a run which was saved without an address, or before pins had criteria, still opens.
+  and that a run which was saved without an address, or before criteria or margins, still opens.
 - The HTTP requests' paths, bodies, retries and rate, including from one command to the next, and
   that a saved run reads back as it was.
 - The report's text, including its marks. It's compared with what a fake gun saw, through generated
   glitches, resets, signals, controller restarts and settled shots. The `skipped` marks and each
   pin's last line are compared with a model, on generated plans, failures and give-ups.
+- That `check`, messages and the report print the raised levels, and the margin's line. With a
+  margin, the report is compared with what the gun fired, across lost requests, kills and power cuts.
 - Which of the exit codes 2 to 5 a stop gives.
