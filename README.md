@@ -121,34 +121,42 @@ again, even after a restart.
 
 ## What's proved, and what's tested
 
-All of this trusts the controller to keep to that API. The proofs are about one command at a time,
-and assume that it isn't aborted and that its output can be written.
+All of this trusts the controller to keep to that API. The proofs share these limits:
+- They're about one command at a time, which isn't aborted and can write its output.
+- They cover what the runner decides to ask of the gun. That each HTTP request then goes to GUN_URL,
+  with the right pin, voltage, polarity or shot in it, is only tested.
+- They cover the counts and verdicts that the runner works out. That the report prints them
+  correctly, and that a saved run reads back as it was, is only tested.
+- They say when the gun may fire. That a valid plan is started and run to its end is only tested.
+- They don't cover a folder that's renamed or replaced, or a link to it that's changed, while a
+  command is using it. Today that can overwrite another run's results (see REVIEWS.md).
 
 **Proved, of firing**
 - The runner never asks for a level, or arms the gun, above a pin's maximum. It keeps to the plan
   that the command has just read, even on a resume.
 - It fires only a shot that it armed after the controller confirmed that same pin, level and polarity.
-- Between arming and firing, it pauses a rate limiter for a second, waits for a turn, and saves the
-  shot's id. It sends at most one fire request for each arming.
+- It saves a shot's id before firing it, and sends at most one fire request for each arming.
+- Discharges have to be a second apart. It's proved that the runner asks for a second's pause between
+  arming and firing. That a second really passes is only tested.
 - Pins and levels come in the plan's order. It fires only at a setting that the plan lists, once
   every earlier pin, and every earlier level of that pin, has all its discharges counted or skipped.
 - Once a command has read back a reset, it fires nothing more.
 - A run that has armed the gun asks to disarm it afterward, whether it finishes or stops. After
   each arming, it prints nothing of its own until it has fired or asked to disarm.
-- Only the code for the gun's operations, which these rules are about, can reach the network.
+- It uses the network for nothing but the gun's operations.
 
 **Proved, of the margin**
 - Reading a plan raises each of its levels by its margin, once, rounded up to a whole volt, and
   changes nothing else. No level is lowered, or ends up above the maximum that the file gives.
 - A plan that's otherwise valid is refused just when a raised level would be above its maximum.
-- A `run` or `resume` only fires if its run has exactly those levels and that margin. Counting a
-  shot, `move` and `give-up` change neither.
+- `run` and `resume` fire only if the run has exactly those raised levels and that margin. Counting a
+  shot, `move` and `give-up` leave both as they were.
 
 **Proved, of the bench**
-- A command sends a request only for a run that it has just started, that has no address yet, or
-  whose saved address is the one that it read from GUN_URL. Reading GUN_URL is only tested.
-- That address is saved with each shot before it's fired, and with each shot that's settled. Neither
-  save replaces one address with another.
+- If a run belongs to an address other than GUN_URL's, a command on it sends no request. Reading the
+  address from GUN_URL is only tested.
+- The address is saved before each shot is fired, and when a shot is settled. Firing and settling
+  never move a run to another address.
 - `move` changes nothing but the address, and sends no request.
 
 **Proved, of counting**
@@ -165,8 +173,10 @@ and assume that it isn't aborted and that its output can be written.
 - `settle` counts the pending shot and no other, with the result that you gave, as entered by hand.
   `not-fired` adds one mark to that shot's setting and counts nothing. A `settle` that's refused
   changes nothing, and a shot that the controller settles gets no mark.
-- `settle` takes your word just when the controller says that it doesn't know the shot, or calls it
-  canceled when it's saved as having fired. It never takes `not-fired` for a shot that's saved so.
+- `settle` takes your word in just two cases: the controller doesn't know the shot, or it calls the
+  shot canceled after saying that it fired. It never takes `not-fired` once the controller has said
+  that the shot fired. Both rules go by what was saved, so they miss an answer that a kill or a
+  failed save lost.
 
 **Proved, of skipping**
 - The runner never fires at a pin that's given up. If a pin stops on failure, it never fires at or
@@ -185,8 +195,8 @@ and assume that it isn't aborted and that its output can be written.
   with no failure. If any level is like that, one is given.
 - `report`, and a `run` or `resume` that reaches the end of the plan, exit with 0 exactly when every
   pin has met its criterion. A run that stops early never exits with 0, and nor does one that has
-  read back a reset. One that has read back a glitch can only if a glitch is counted on a pin under
-  criterion B.
+  read back a reset. After reading back a glitch, it can exit with 0 only if the counts show a glitch
+  on a pin under criterion B.
 
 **Checked at run time:** a plan and a saved run are checked against their rules as they're read.
 
@@ -198,10 +208,11 @@ and assume that it isn't aborted and that its output can be written.
 - That the gun really ends up disarmed or you're warned, and that you're told of a reset before a
   resume goes on from it.
 - That you're told of each refusal to fire, with its reason.
-- How addresses are compared, that a query is never saved or printed, that no redirect is followed,
-  and that a run which was saved without an address, or before criteria or margins, still opens.
-- The HTTP requests' paths, bodies, retries and rate, including from one command to the next, and
-  that a saved run reads back as it was.
+- How addresses are compared, and that no redirect is followed.
+- That a query is never saved or printed. If the controller's reason quotes just a part of it, such
+  as the key, that part is printed.
+- That a run which was saved without an address, or before criteria or margins, still opens.
+- The HTTP requests' retries and rate, including from one command to the next.
 - The report's text, including its marks. It's compared with what a fake gun saw, through generated
   glitches, resets, signals, controller restarts and settled shots. The `skipped` marks and each
   pin's last line are compared with a model, on generated plans, failures and give-ups.
