@@ -60,3 +60,73 @@ These behave as README.md says, and earlier tickets accepted them:
   and fired at another bench.
 - A shot that the controller refused to fire and then forgot can be settled as `passed`. `settle`
   doesn't mention the refusal.
+
+## 2027-01-07, second review, of 99179dd
+
+The code hasn't changed since the review above, so its two bugs are still open. I ran the built
+program on what that review left out:
+- Aborts while the fire command is connecting, during a TLS handshake, during a slow save, after
+  Ctrl-Z, under `nohup`, through `tee`, and by closing the terminal.
+- Controllers that keep connections open, serve one at a time, close them silently, or answer in
+  chunks or with no length. Also HTTPS, IPv6, a path in GUN_URL, and proxy variables.
+- Odd confirmations and reasons, odd `Retry-After` values, and the request limit across resends.
+- Runs saved by builds of b6f5c16, 1e0f23b, 2c339d8 and a480864. Each resumed with the right counts.
+- 23 odd folder names, a linked run.json, a plan from a pipe, and saves that fail.
+- The first shots of plans with 50,000 pins or 30,000 levels, which came about 1.1 s apart.
+
+### Bugs
+
+**1. The gun can fire after an abort.** It's rare, and likelier on a slow disk.
+
+Input: the plan is VBUS, 4000 V, positive, count 1. To stand in for a disk whose renames are slow:
+
+    strace -D -f -o /dev/null -e trace=renameat -e inject=renameat:delay_enter=800000 \
+      esd run plan.json unit
+
+Send one SIGINT 1.4 s after the controller arms the gun. No fire command has been sent by then.
+
+Right answer: the gun is disarmed and nothing fires (rule 6). Someone who presses Ctrl-C may be
+reaching for the device.
+
+What it did: in 3 runs of 60, the gun fired 0.4 s after the signal. The shot was counted.
+
+It needs no strace. With a count of 2 and the folder on a tmpfs, send SIGTSTP (Ctrl-Z) 0.3 s after
+the arming, SIGTERM 1.2 s later, and SIGCONT 0.5 s after that. The gun then fired in 1 run of 1,000.
+On ext4 it fired in none of 1,000.
+
+**2. After an abort, a resume can fire past a reset that you were never told of.**
+
+Input: the plan is VBUS, 4000 V, positive, count 3. The first discharge resets the device, and the
+controller takes 0.7 s to give that result.
+1. `esd run plan.json unit 2>&1 | tee log`. Press Ctrl-C once, 0.2 s after the first discharge.
+2. `esd resume plan.json unit`.
+
+Right answer: one of the two tells of the reset before anything more is fired. README.md says that
+"you're told of a reset before a resume goes on from it". The first command can't print, since
+Ctrl-C ends `tee` too, but the resume can.
+
+What it did: the screen and the log stayed empty, and the run ended by SIGINT, like any abort. The
+resume began with `discharge 2: passed`, and fired both remaining shots at a device that nobody knew
+had reset. The reset first showed in the final report.
+
+It needs no pipe. Closing the terminal at that moment, as a dropped SSH session does, gives the
+same. So does SIGTERM while the terminal's output is paused, as by Ctrl-S.
+
+### For the owner to decide
+
+I saw each of these.
+- **A busy controller can leave the gun armed, even with no abort.** The fire command got a 429 with
+  `Retry-After: 59`, and the gun stayed armed for 59 s with nothing printed. With `Retry-After: 3600`,
+  on a 429 or a 503, no disarm was ever sent. The run warned and exited with 4, and never gave the
+  503's reason. This widens the first review's question: should a disarm wait for the request limit?
+- **The warning that the gun may be armed can be lost.** With `2>&1 | tee log`, one Ctrl-C and a
+  controller that fails to disarm, the gun stayed armed and nothing was shown or logged. README.md
+  says that only a kill or a second Ctrl-C skips the warning.
+- **A `settle` that exits with 2 may have taken effect.** When the folder's sync failed, it printed
+  an error, but the result was counted. NOTES.md says this of `give-up` alone.
+- **A copy of a run's folder resumes as if it were the only one.** I copied a stopped run, finished
+  the original, and resumed the copy. The device got 5 discharges for a count of 3, and the copy's
+  report lacked a glitch. Restoring a backup would do the same, and README.md doesn't warn of it.
+- **An abort may end with exit code 130, and not by its signal** as NOTES.md says. A shell loop over
+  several devices could then go on to the next. It happened in 6 of bug 1's 60 runs under strace,
+  and in none of the 2,000 SIGTERM runs without it.
