@@ -1,11 +1,5 @@
 # Notes
 
-## Open questions
-- What should happen when the margin raises a level above its pin's `max_volts`, as 10% does to
-  8000 V on a pin whose maximum is 8000 V? The ticket raises every level, but rule 5 forbids that
-  discharge. For now the plan is refused. Capping the level would report a margin that wasn't
-  tested, and raising the maximum could damage the pin.
-
 ## Rules that must always hold
 1. Two discharges are never less than a second apart, even across retries and resumes.
 2. For each pin and level, each polarity gets exactly its planned count, less what rules 10 and 11

@@ -1689,6 +1689,19 @@ test "a margin that takes any pin above its maximum never reaches the controller
   })
 }
 
+test "a margin may take a level up to its pin's maximum, and not a volt more" {
+  source = `
+    {"margin_percent": 10, "pins": [{"name": "VBUS", "max_volts": 8800, "levels": [4000, 8000],
+      "polarities": ["positive"], "count": 3}]}
+    `
+  expect check_without_gun(source) == CommandResult {
+    stdout: "Levels include a margin of 10%.\nVBUS: 3 positive, alternating, at 4400, 8800 V\n",
+  }
+
+  refused = check_without_gun(source.replace("8800", "8799"))
+  expect refused.exit_code == 2 and refused.stdout == "" and refused.stderr.contains("8800")
+}
+
 const two_levels = `
   {"pins": [{"name": "VBUS", "max_volts": 8000, "levels": [2000, 4000],
     "polarities": ["positive", "negative"], "count": 1}]}
