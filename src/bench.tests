@@ -63,8 +63,19 @@ fn Bench.fire(edit self, shot: Str) {
   @shots[shot] = @verdicts.get(@fired.size) else "passed"
 }
 
+// The peer "spare" is a bench of its own, whose device resets at every discharge.
+fn respond_as_spare(request: PeerRequest) -> FakeResponse {
+  match request.route {
+    ["PUT", "level"] => FakeResponse { body: request.body }
+    ["POST", "arm"] => FakeResponse { body: `{"shot":"s1"}` }
+    else => FakeResponse { body: `{"state":"reset"}` }
+  }
+}
+
 pub Bench is Peers {
   fn respond(edit self, request: PeerRequest) -> FakeResponse {
+    if request.peer == "spare" { return respond_as_spare(request) }
+
     if @retry_after.take() is some(seconds) {
       return FakeResponse { status: 429, headers: [("retry-after", "{seconds}")] }
     }

@@ -1,10 +1,11 @@
 // These tests run the real main on a simulated machine, against the fake in bench.tests.
+import file_details
 import tasks
 import unix
 import server/scenarios {
   Behavior, CommandResult, FakeResponse, HostProcess, PeerResponse, Peers, set_disk_fault,
   set_peer_behavior, start_command, wait, wait_for, move_clock, read_file, checkpoint, peer_address,
-  power_loss, run_command, set_peer, write_file,
+  main_host, power_loss, run_command, set_peer, write_file,
 }
 import ./bench { Bench, Mishap, planned, refusal }
 
@@ -659,7 +660,7 @@ test "no series of commands goes over the request limit" (rate: LowRate, turns: 
 }
 
 // ## A run's own bench
-// Every peer is the same Bench, so a request's peer is all that tells one address from another.
+// These peers are the same Bench, so a request's peer is all that tells one address from another.
 
 fn vbus_plan(count: Int) -> Text {
   pin = `"name":"VBUS","max_volts":4000,"levels":[4000],"polarities":["positive"]`
@@ -1915,6 +1916,120 @@ test "a run from before margins opens with none" {
 
         """,
     }
+  })
+}
+
+// ## A run's own folder
+
+// A run of vbus_plan(3), with these counts.
+fn saved_vbus(passed: Int, glitched: Int, reset: Int) -> Text {
+  `{"progress":{"plan":{"pins":[{"name":"VBUS","max_volts":4000,"levels":[4000],`
+    + `"polarities":["positive"],"count":3,"sequence":"alternating","criterion":"A",`
+    + `"stop_on_failure":false}],"margin_percent":0},`
+    + `"tallies":[[{"pin":"VBUS","volts":4000,"polarity":"positive"},`
+    + "\{\"passed\":{passed},\"glitched\":{glitched},\"reset\":{reset},"
+    + `"by_hand":0,"not_fired":0}]],"given_up":[]},"address":"http://bench.example:8077"}`
+}
+
+// What an engineer does to folders, from another shell.
+fn at_shell(action: fn() fails io.Error) {
+  main_host().run_function(() => action() catch e { panic("{e}") })
+}
+
+fn point_current_at(folder: Path) {
+  at_shell(() => {
+    io.make_folders(folder)
+    io.remove("current")
+    file_details.make_symlink(folder, "current")
+  })
+}
+
+fn wait_for_arming(number: Int) { wait_for(10s, () => Peers.armings == number) }
+
+fn vbus_row(folder: Str) -> Text { run_command("report {folder}").stdout.lines()[2] }
+
+test "a run keeps to its folder when its link is pointed at another" {
+  on_vbus(3, () => {
+    write_file("unit1/run.json", saved_vbus(2, 1, 0))
+    point_current_at("unit2")
+    process = start_command("run plan.json current")
+    wait_for_arming(2)
+    point_current_at("unit1")
+    expect process.wait_for_exit(1m) == 0 and Peers.fired.size == 3
+
+    expect read_file("unit1/run.json") == saved_vbus(2, 1, 0)
+    expect run_command("report unit1").stdout
+      .ends_with("Criterion A: failed at 4000 V. Withstood no level.\n")
+    expect vbus_row("unit2") == "4000 V  positive  3 of 3       3         0      0"
+    expect run_command("resume plan.json unit2").exit_code == 0 and Peers.fired.size == 3
+  })
+}
+
+test "a busy folder that's renamed stays in use, and its old name is free for another run" {
+  on_vbus(3, () => {
+    first = start_command("run plan.json unit")
+    wait_for_arming(2)
+    at_shell(() => io.rename("unit", "old"))
+    second = start_command("GUN_URL={peer_address("spare")} run plan.json unit")
+    expect run_command("give-up old VBUS")
+      == CommandResult { exit_code: 2, stderr: "esd: another command is using that folder\n" }
+
+    expect first.wait_for_exit(1m) == 0 and second.wait_for_exit(1m) == 3
+    expect vbus_row("old") == "4000 V  positive  3 of 3       3         0      0"
+    expect vbus_row("unit") == "4000 V  positive  1 of 3       0         0      1"
+  })
+}
+
+test "a run whose folder is deleted can't be saved, even if another takes its name" {
+  on_vbus(3, () => {
+    process = start_command("run plan.json unit")
+    wait_for_arming(2)
+    at_shell(() => io.remove_tree("unit"))
+    write_file("unit/run.json", saved_vbus(2, 1, 0))
+    expect process.wait_for_exit(1m) == 4 and process.stderr().contains("the run can't be saved")
+    expect Peers.fired.size == 1 and Peers.armed is none
+    expect read_file("unit/run.json") == saved_vbus(2, 1, 0)
+  })
+}
+
+test "a folder may be named by any path to it" {
+  scenarios.run(main, autostart: false, () => {
+    write_file("unit1/run.json", saved_vbus(2, 1, 0))
+    write_file("unit2/run.json", saved_vbus(0, 0, 1))
+    expect run_command("give-up unit1/../unit2/ VBUS") == CommandResult {}
+    expect run_command("report unit2") == CommandResult {
+      exit_code: 1,
+      stdout: """
+        Pin VBUS (maximum 4000 V): reset, unfinished
+         level  polarity   fired  passed  glitched  reset
+        4000 V  positive  1 of 3       0         0      1  (skipped)
+        Criterion A: failed at 4000 V. Withstood no level. Given up.
+
+        """,
+    }
+
+    expect run_command("report ./unit1/") == CommandResult {
+      exit_code: 1,
+      stdout: """
+        Pin VBUS (maximum 4000 V): glitched
+         level  polarity   fired  passed  glitched  reset
+        4000 V  positive  3 of 3       2         1      0
+        Criterion A: failed at 4000 V. Withstood no level.
+
+        """,
+    }
+
+    missing = run_command("give-up unit3 VBUS")
+    expect missing.exit_code == 2 and missing.stdout == "" and missing.stderr.contains("unit3")
+  })
+}
+
+test "run.json may be a link to another file in its folder" {
+  scenarios.run(main, autostart: false, () => {
+    write_file("unit/kept.json", saved_vbus(0, 0, 1))
+    at_shell(() => file_details.make_symlink("kept.json", "unit/run.json"))
+    expect run_command("give-up unit VBUS") == CommandResult {}
+    expect read_file("unit/kept.json")?.contains(`"given_up":["VBUS"]`) == true
   })
 }
 
