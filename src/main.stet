@@ -47,6 +47,19 @@ claim never uses files except [
   Run.settle,
 ]
 
+// A path may come to lead to another run. So a command opens one folder, once, and changes files
+// only through that.
+claim before io.Folder.open_to_edit(_) { io.Folder.open_to_edit never called }
+claim never uses files except [
+  files.read,
+  io.Folder.open_to_edit,
+  io.make_folders,
+  io.Folder.lock,
+  io.Folder.save,
+  io.Folder.save_new,
+  io.Folder.sync,
+]
+
 // The maximums and counts that the runner keeps to are those in the plan's file, even on a resume.
 claim before runner.carry_on(run, _) {
   last plan.parse(_) returned given and run.state.progress.plan == given

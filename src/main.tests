@@ -1992,6 +1992,55 @@ test "a run whose folder is deleted can't be saved, even if another takes its na
   })
 }
 
+type Shuffle = relink | swap | unlink
+type Shuffles = List<(Tenths, Shuffle)> where 1 <= it.size <= 3
+
+// A command that takes a while to change a run, and what it leaves on the report's row.
+table Job | command: Str               | leaves: Str {
+  run     | "run plan.json current"    | "3 of 3"
+  resume  | "resume plan.json current" | "3 of 3"
+  settle  | "settle current glitched"  | "(1 entered by hand)"
+}
+
+test "wherever folders are moved, a command changes the one that it opened and no other" (
+  job: Job,
+  shuffles: Shuffles,
+) {
+  set_time_limit(300s)
+  on_vbus(3, () => {
+    write_file("b/run.json", saved_vbus(2, 1, 0))
+    point_current_at("a")
+    if job is not :run {
+      Peers.mishaps[1] = Mishap { does_fire: true, restarts: job is :settle }
+      Peers.verdicts[1] = "reset"
+      expect run_command("run plan.json a").exit_code == if job is :settle { 5 } else { 3 }
+    }
+
+    process = start_command(job.command)
+    var own = "a", other = "b"
+    for (tenths, shuffle) in shuffles {
+      wait(25ms * tenths)
+      match shuffle {
+        :relink => if other == "a" { point_current_at("a") } else { point_current_at("b") }
+        :swap => {
+          at_shell(
+            () => for (from, to) in [("a", "c"), ("b", "a"), ("c", "b")] {
+              io.rename("./{from}", "./{to}")
+            }
+          )
+
+          swap(edit own, edit other)
+        }
+        :unlink => at_shell(() => io.remove("current"))
+      }
+    }
+
+    expect process.wait_for_exit(1m) == if job is :resume { 1 } else { 0 }
+    expect read_file("{other}/run.json") == saved_vbus(2, 1, 0)
+    expect vbus_row(own).contains(job.leaves)
+  })
+}
+
 test "a folder may be named by any path to it" {
   scenarios.run(main, autostart: false, () => {
     write_file("unit1/run.json", saved_vbus(2, 1, 0))
