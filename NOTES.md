@@ -19,6 +19,7 @@
     discharges show it.
 13. A run keeps one margin from start to end, and no resume adds it a second time.
 14. The report shows the voltages that were really fired.
+15. No command changes another run's results.
 
 ## Other rules
 - A plan is refused if it repeats a pin, a level or a polarity, has an empty list or an unknown
@@ -39,6 +40,10 @@
   the verdict.
 - If the controller's reason quotes GUN_URL's query, that's printed as `...`.
 - Only one command at a time may change a folder. `report` works at any time.
+- A command keeps to the folder that it opened, wherever that's moved, and whatever a link to it is
+  pointed at. If it's deleted, a run stops as one that can't be saved.
+- If run.json is a link, a command that changes the run follows it only by a plain name, to a file
+  in the same folder.
 - A refusal other than a 429, or a confirmation of some other setting, stops the run at once. But
   after a refusal to fire, the controller is first asked about the shot. If it says that the shot
   fired, that's counted as usual. If it can't say, the shot is in doubt, and `settle` takes my word.

@@ -20,6 +20,10 @@ is counted and stops it. Ctrl-C aborts it. The gun is disarmed at the end, or yo
 may still be armed. A kill or a second Ctrl-C skips that. `--rate N` gives the controller's limit in
 requests a second, which is 10 by default.
 
+FOLDER may be a link. A command keeps to the folder that it opened, even if you rename that or point
+the link elsewhere, though its messages still use the old name. If you delete the folder, the run
+stops as one that can't be saved.
+
 **A gun serves one run at a time, and it's your duty to see to that.** The runner can't tell that
 another is using the gun. Two runs would cancel each other's shots, each would use the whole request
 limit, and a reset would stop only one of them.
@@ -128,8 +132,6 @@ All of this trusts the controller to keep to that API. The proofs share these li
 - They cover the counts and verdicts that the runner works out. That the report prints them
   correctly, and that a saved run reads back as it was, is only tested.
 - They say when the gun may fire. That a valid plan is started and run to its end is only tested.
-- They don't cover a folder that's renamed or replaced, or a link to it that's changed, while a
-  command is using it. Today that can overwrite another run's results (see REVIEWS.md).
 
 **Proved, of firing**
 - The runner never asks for a level, or arms the gun, above a pin's maximum. It keeps to the plan
@@ -158,6 +160,10 @@ All of this trusts the controller to keep to that API. The proofs share these li
 - The address is saved before each shot is fired, and when a shot is settled. Firing and settling
   never move a run to another address.
 - `move` changes nothing but the address, and sends no request.
+
+**Proved, of the folder**
+- A command opens at most one folder to change, and saves files only through that, never by its path.
+  That an open folder stays the same one when it's moved or relinked is only tested.
 
 **Proved, of counting**
 - A new run starts with no results and no pin given up. A resume loses no result or mark that it

@@ -50,6 +50,7 @@ claim never uses files except [
 // A path may come to lead to another run. So a command opens one folder, once, and changes files
 // only through that.
 claim before io.Folder.open_to_edit(_) { io.Folder.open_to_edit never called }
+
 claim never uses files except [
   files.read,
   io.Folder.open_to_edit,
@@ -69,8 +70,8 @@ claim before runner.carry_on(run, _) {
 claim never uses gun.controller_at except [find_controller]
 
 claim before web.Client.send(_, _, _) {
-  (saved_run.create returned _ or saved_run.load returned _)
-    and every saved_run.load(_) returned state {
+  (saved_run.create returned _ or saved_run.Held.load returned _)
+    and every saved_run.Held.load(_) returned state {
       if state.address is some(own) { is_at_gun_url(own) }
     }
 }

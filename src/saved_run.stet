@@ -1,4 +1,5 @@
 // A run's folder, which holds all that's needed to resume it.
+import file_details
 import io
 import json { Json }
 import ./gun { Address, ShotId }
@@ -21,22 +22,40 @@ State is Json { is_saved = true }
 
 pub data CannotOpen { reason: Text }
 
-// An open run keeps other processes from changing its folder. Its state changes only once that
-// change has been saved. `address` is where this command sends its requests.
-pub type Run {
-  folder: Path,
-  lock: io.Lock,
-  pub readonly address: Address,
-  pub readonly state: State,
-}
+// A folder that this command has opened, and that no other may change. It stays the same folder
+// wherever it's moved, and whatever its path comes to lead to.
+type Held { folder: io.Folder, lock: io.Lock, state_file: Text }
+
+// A run's state changes only once that change has been saved. `address` is where this command sends
+// its requests.
+pub type Run { held: Held, pub readonly address: Address, pub readonly state: State }
   claim @state.address is none or @state.address == @address
 
-fn state_file(folder: Path) -> Path { "{folder}/run.json" }
+const state_name = "run.json"
 
-fn lock_folder(folder: Path) -> io.Lock {
-  io.lock("{folder}/", 0s) catch io.Error { reason: :busy, .. } {
+fn hold(path: Path) -> Held {
+  // The folder that's locked is the one that's used.
+  claim if succeeds {
+    last io.Folder.lock(locked) returned _ and identical(locked, result.folder)
+  }
+
+  folder = io.Folder.open_to_edit(path)
+  lock = folder.lock(0s) catch io.Error { reason: :busy, .. } {
     fail CannotOpen { reason: "another command is using that folder" }
   }
+
+  state_file = find_state_file(folder)
+  Held { folder, lock, state_file }
+}
+
+// An open folder follows no link, so this follows one to a file beside it. Any other is left to be
+// refused, since it could lead to another run.
+fn find_state_file(folder: io.Folder) -> Text {
+  if folder.stat(state_name)?.kind != :link { return state_name }
+
+  target = file_details.link_target_in(folder, state_name)
+  name = target.utf8()?.trim_prefix("./") else return state_name
+  if name.has('/') { state_name } else { name }
 }
 
 pub fn create(folder: Path, plan: Plan, address: Address) -> Run {
@@ -49,24 +68,24 @@ pub fn create(folder: Path, plan: Plan, address: Address) -> Run {
   }
 
   io.make_folders(folder)
-  lock = lock_folder(folder)
+  held = hold(folder)
   state = State { progress: Progress.new(plan), pending: none }
-  io.save_new(state_file(folder), json.encode(state)) catch io.Error { reason: :exists, .. } {
+  held.folder.save_new(state_name, json.encode(state)) catch io.Error { reason: :exists, .. } {
     fail CannotOpen { reason: "that folder already has a run. Resume it, or choose another folder" }
   }
 
-  Run { folder, lock, address, state }
+  Run { held, address, state }
 }
 
 pub fn open(folder: Path, address: Address) -> Run {
   // The state is read under the lock, so no other command has changed it since.
-  claim before load(_) { lock_folder(folder) returned _ }
+  claim before Held.load(held) { is_held(folder, held) }
   claim if succeeds {
-    last load(folder) returned state and identical(result.state, state)
+    last Held.load(_) returned state and identical(result.state, state)
   }
 
-  lock = lock_folder(folder)
-  state = load(folder)
+  held = hold(folder)
+  state = held.load()
   if state.address is some(own) and own != address {
     fail CannotOpen {
       reason: "this run belongs to the bench at {own}, but GUN_URL names {address}. "
@@ -74,23 +93,24 @@ pub fn open(folder: Path, address: Address) -> Run {
     }
   }
 
-  Run { folder, lock, address, state }
+  Run { held, address, state }
 }
 
 // Takes the engineer's word that the run's bench is now at this address.
 pub fn move(folder: Path, address: Address) {
   // Only the address changes.
-  claim before load(_) { lock_folder(folder) returned _ }
-  claim before io.save(path, contents, _) {
-    last load(folder) returned state
-      and path == state_file(folder)
-      and json.spells(contents, State { ..state, address })
+  claim before Held.load(held) { is_held(folder, held) }
+  claim before Held.save(held, changed) {
+    last Held.load(_) returned state
+      and is_held(folder, held)
+      and identical(changed, State { ..state, address })
   }
 
-  claim if succeeds { io.save returned _ }
+  claim if succeeds { Held.save returned _ }
 
-  lock = lock_folder(folder)
-  var run = Run { folder, lock, address, state: State { ..load(folder), address } }
+  held = hold(folder)
+  state = State { ..held.load(), address }
+  var run = Run { held, address, state }
   run.save(run.state)
 }
 
@@ -104,26 +124,26 @@ pub table NotGivenUp | message: Str {
 // Skips all that's left of a pin. This needs no bench, so the run keeps its address, or stays free.
 pub fn give_up(folder: Path, name: Str) {
   // That pin is given up, durably, and nothing else changes.
-  claim before load(_) { lock_folder(folder) returned _ }
-  claim before save_state(path, changed) {
-    last load(folder) returned state
-      and identical(path, folder)
+  claim before Held.load(held) { is_held(folder, held) }
+  claim before Held.save(held, changed) {
+    last Held.load(_) returned state
+      and is_held(folder, held)
       and is_given_up(state.progress, changed.progress, name)
       and identical(changed, State { ..state, progress: changed.progress })
   }
 
-  claim if succeeds { save_state returned _ }
+  claim if succeeds { Held.save returned _ }
 
   // It's refused, with nothing saved, just when a shot is pending or no such pin has anything left.
-  claim every load(_) returned state {
-    save_state called
+  claim every Held.load(_) returned state {
+    Held.save called
       == (state.pending is none and any pin in state.progress.plan.pins {
         pin.name == name and not is_done_with(state.progress, pin, pin.levels)
       })
   }
 
-  _lock = lock_folder(folder)
-  state = load(folder)
+  held = hold(folder)
+  state = held.load()
   pin = state.progress.plan.pins.first_where(pin => pin.name == name)
     else fail NotGivenUp.no_such_pin
 
@@ -132,46 +152,52 @@ pub fn give_up(folder: Path, name: Str) {
   if not state.progress.has_more(pin) {
     // An earlier give-up may have been cut off just after it replaced the file. A power cut mustn't
     // undo that, once the engineer has been told that nothing is left.
-    io.sync(folder)
+    held.folder.sync()
     fail NotGivenUp.nothing_left
   }
 
   var progress = copy state.progress
   progress.give_up(pin.name)
-  save_state(folder, State { ..state, progress })
+  held.save(State { ..state, progress })
 }
 
-fn save_state(folder: Path, state: State) {
-  claim if succeeds {
-    last io.save(path, contents, durable) returned _
-      and path == state_file(folder)
-      and json.spells(contents, state)
-      and durable
-  }
-
-  io.save(state_file(folder), json.encode(state))
+spec fn is_held(path: Path, held: Held) -> Bool {
+  any hold(named) returned opened { identical(named, path) and identical(opened, held) }
 }
+
+fn Held.save(self, state: State) {
+  claim if succeeds { @has_saved(state) }
+
+  @folder.save(@state_file, json.encode(state))
+}
+
+// The last file to be saved was this folder's state, durably.
+spec fn Held.has_saved(self, state: State) -> Bool {
+  last io.Folder.save(folder, name, contents, _, durable) returned _
+    and identical(folder, @folder)
+    and name == @state_file
+    and json.spells(contents, state)
+    and durable
+}
+
+fn Held.load(self) -> State { decode(@folder.read(@state_file)) }
 
 // Reads the state as it was last saved, even while the run goes on.
-pub fn load(folder: Path) -> State {
-  json.decode_saved<State>(io.read(state_file(folder))) catch json.Error(e) {
+pub fn load(folder: Path) -> State { decode(io.read("{folder}/{state_name}")) }
+
+fn decode(saved: [u8]) -> State {
+  json.decode_saved<State>(saved) catch json.Error(e) {
     fail CannotOpen { reason: "the saved run is damaged: {e}" }
   }
 }
 
 // The last file to be saved was the run's, with this state and this command's address in it.
-spec fn Run.is_saved(self) -> Bool {
-  last io.save(path, contents, durable) returned _
-    and path == state_file(@folder)
-    and json.spells(contents, @state)
-    and @state.address == @address
-    and durable
-}
+spec fn Run.is_saved(self) -> Bool { @held.has_saved(@state) and @state.address == @address }
 
 // The address goes in the same save as the shot, so no crash can leave a shot without its bench.
 fn Run.save(edit self, take changed: State) {
   state = State { ..changed, address: @address }
-  save_state(@folder, state)
+  @held.save(state)
   @state = state
 }
 
