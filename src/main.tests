@@ -3,9 +3,9 @@ import file_details
 import tasks
 import unix
 import server/scenarios {
-  Behavior, CommandResult, FakeResponse, HostProcess, PeerResponse, Peers, set_disk_fault,
-  set_peer_behavior, start_command, wait, wait_for, move_clock, read_file, checkpoint, peer_address,
-  main_host, power_loss, run_command, set_peer, write_file,
+  Behavior, Checkpoint, CommandResult, FakeResponse, HostProcess, PeerResponse, Peers,
+  set_disk_fault, set_peer_behavior, start_command, wait, wait_for, move_clock, read_file,
+  checkpoint, peer_address, main_host, power_loss, run_command, set_peer, write_file,
 }
 import ./bench { Bench, Mishap, planned, refusal }
 
@@ -2079,6 +2079,72 @@ test "run.json may be a link to another file in its folder" {
     at_shell(() => file_details.make_symlink("kept.json", "unit/run.json"))
     expect run_command("give-up unit VBUS") == CommandResult {}
     expect read_file("unit/kept.json")?.contains(`"given_up":["VBUS"]`) == true
+  })
+}
+
+// ## An abort before the shot
+
+// On a real machine, a task that's waiting for a signal may wake after others that were ready
+// later. This makes it late every time. A signal that's asked for without waiting is still found at
+// once.
+type SlowToWake {}
+
+SlowToWake is Signals {
+  fn received(self, level: Int, ms: Int) -> Signals.received {
+    answer = Signals.received(level, ms)
+    if ms > 0 and answer is :ok(_) { _ = tasks.sleep(500ms) }
+    answer
+  }
+
+  forward catch, open_queue, release, exit_with_signal
+}
+
+fn on_slow_waker(count: Int, story: fn()) {
+  variables: [Str] = ["GUN_URL={peer_address("gun")}"]
+  scenarios.run(
+    () => with Signals = SlowToWake {} { main() },
+    autostart: false,
+    settings: variables,
+    () => {
+      write_file("plan.json", vbus_plan(count))
+      Peers.expected = List.filled(count, "VBUS 4000 positive")
+      story()
+    },
+  )
+}
+
+fn expect_no_shot_until_resumed(process: HostProcess, exit_code: Int, since: Checkpoint) {
+  expect process.wait_for_exit(10s) == exit_code
+  expect since.outgoing_calls("POST /shots").is_empty() and Peers.armed is none
+
+  set_disk_fault(:ok)
+  expect run_command("resume plan.json out").exit_code == 0 and Peers.fired.size == 1
+}
+
+test "an abort that comes while the shot's id is saved stops the shot" {
+  on_slow_waker(1, () => {
+    since = checkpoint()
+    process = start_command("run plan.json out")
+    wait_for_arming(1)
+    set_disk_fault(:slow(400ms))
+    wait(1500ms)
+    process.signal(:int)
+    expect_no_shot_until_resumed(process, 130, since)
+  })
+}
+
+test "an abort that comes while the run is suspended stops the shot" {
+  on_slow_waker(1, () => {
+    since = checkpoint()
+    process = start_command("run plan.json out")
+    wait_for_arming(1)
+    wait(300ms)
+    process.signal(:stop)
+    wait(1200ms)
+    process.signal(:term)
+    wait(500ms)
+    process.signal(:cont)
+    expect_no_shot_until_resumed(process, 143, since)
   })
 }
 
