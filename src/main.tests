@@ -2148,6 +2148,38 @@ test "an abort that comes while the run is suspended stops the shot" {
   })
 }
 
+type Hundredths = Int where 1 <= it <= 700  // of a second
+data Circumstances { rate: LowRate, is_disk_slow: Bool, suspended_for: Tenths? }
+
+test "however an abort comes, the gun is neither armed nor fired after it" (
+  after: Hundredths,
+  signal: Signal,
+  given: Circumstances,
+) {
+  set_time_limit(300s)
+  on_slow_waker(3, () => {
+    process = start_driving("run plan.json out --rate {given.rate}")
+    if given.is_disk_slow { set_disk_fault(:slow(300ms), optional: true) }
+    wait(10ms * after)
+    if given.suspended_for is some(tenths) {
+      process.signal(:stop)
+      wait(100ms * tenths)
+    }
+
+    process.signal(signal.kind)
+    wait(5ms)  // A request that had already left arrives in this time.
+    since = checkpoint()
+    process.signal(:cont)
+    expect process.wait_for_exit(10s) is not none
+    expect since.outgoing_calls("POST /shots").is_empty()
+    expect since.outgoing_calls("POST /arm").is_empty()
+    expect Peers.armed is none or signal is :kill
+
+    set_disk_fault(:ok)
+    expect run_command("resume plan.json out").exit_code == 0 and Peers.fired.size == 3
+  })
+}
+
 // ## A model
 // The report is compared with what the bench saw, through any mix of results and interruptions.
 
