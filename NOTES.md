@@ -52,6 +52,8 @@
 - A request has 10 s to be answered. Unless it's to fire, it's tried up to four times in a minute.
 - A fire command is never sent again. If it's lost and the gun didn't fire, that discharge starts
   again from its level, and the run stops after three such misfires in a row.
+- An abort stops any request to arm or fire that hasn't been sent yet, even if it comes during a save
+  or while the run is suspended.
 - An abort (SIGINT, SIGTERM or SIGHUP) takes up to 5 s to count the shot in flight and disarm the
   gun. The program then ends by that signal. A second Ctrl-C, or Ctrl-\, ends it at once like a
   kill, which may leave the gun armed with no warning.

@@ -20,6 +20,12 @@ is counted and stops it. Ctrl-C aborts it. The gun is disarmed at the end, or yo
 may still be armed. A kill or a second Ctrl-C skips that. `--rate N` gives the controller's limit in
 requests a second, which is 10 by default.
 
+An abort stops the fire command unless that has been sent, even if it comes during a save, while the
+command is connecting, or while the run is suspended. **It can't call back a command that's on its
+way,** so wait for the run to end before you reach for the device. The runner looks for an abort just
+before it hands the command to the operating system. An abort between those two steps is missed.
+That's normally a few microseconds, but lasts longer if the run is suspended or stalled exactly there.
+
 FOLDER may be a link. A command keeps to the folder that it opened, even if you rename that or point
 the link elsewhere, though its messages still use the old name. If you delete the folder, the run
 stops as one that can't be saved.

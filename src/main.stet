@@ -3,12 +3,14 @@ import cli
 import client
 import error
 import io
+import net { Net }
 import settings
-import sockets
 import system
 import tasks
 import web
+import ./abort { Abort }
 import ./gun { Gun }
+import ./interlock { Interlock }
 import ./plan { Plan }
 import ./progress { Verdict, has_glitched }
 import ./report { meets_criteria }
@@ -351,10 +353,9 @@ fn main() -> u8 {
 
   options = cli.read<Options>("esd") catch e { return cli.report(e) }
 
-  // The client would log a failed request at once, and might wait for that with the gun armed.
-  with web.Http = client.new_pool(quiet: true) {
-    (exit, abort) = sockets.until_signal([:int, :term, :hup], 10s, () => perform(options.command))
-    if abort is some(signal) { Signals.exit_with_signal(signal) }
-    exit.code
+  watch = abort.Watch()
+  with Abort = watch, Net = Interlock {} {
+    // The client would log a failed request at once, and might wait for that with the gun armed.
+    with web.Http = client.new_pool(quiet: true) { watch.over(() => perform(options.command)).code }
   }
 }

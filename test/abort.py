@@ -36,6 +36,7 @@ def fill_backlog(server):
 def abort_during(folder, seconds_after_arming, rate, is_slow_to_connect):
     gun = simulated_gun.Gun({})
     server = simulated_gun.make_server(gun, 0)
+    server.handle_error = lambda *_: None  # An abort resets the connection that it had opened.
     serve(server)
     options = {
         "env": {**os.environ, "GUN_URL": f"http://127.0.0.1:{server.server_port}"},
