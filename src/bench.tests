@@ -20,6 +20,7 @@ pub shared type Bench {
   pub verdicts: Map<Int, Text> = Map(),   // by the discharge's number, from 1. The others pass.
   pub mishaps: Map<Int, Mishap> = Map(),  // by the arming's number, from 1
   pub fire_reply_ms: Int = 0,
+  pub result_reply_ms: Int = 0,
   pub gives_results: Bool = true,
   pub retry_after: Int? = none,  // The next request gets a 429 that asks for this many seconds.
   pub fired: List<Text> = [],
@@ -115,6 +116,7 @@ pub Bench is Peers {
       ["GET", ..] if not @gives_results => FakeResponse { status: 503 }
       ["GET", "shots", shot] if @shots.get(shot) is some(state) => FakeResponse {
         body: "\{\"state\":\"{state}\"\}",
+        delay_ms: @result_reply_ms,
       }
       else => FakeResponse { status: 404 }
     }

@@ -2180,6 +2180,43 @@ test "however an abort comes, the gun is neither armed nor fired after it" (
   })
 }
 
+// ## A reset after an abort
+
+const told_of_reset = "esd: the device reset on VBUS at 4000 V positive. Resume when it's ready\n"
+
+fn abort_before_the_result(verdict: Str) {
+  Peers.verdicts[1] = verdict
+  Peers.result_reply_ms = 700
+  process = start_command("run plan.json out")
+  wait_for(5s, () => Peers.fired.size == 1)
+  wait(200ms)
+  process.signal(:int)
+  expect process.wait_for_exit(5s) == 130
+  Peers.restart()
+}
+
+test "a reset that's counted after an abort stops the next resume, and only that one" {
+  on_vbus(3, () => {
+    abort_before_the_result("reset")
+    shown = run_command("report out")
+    expect shown.stdout.lines()[2] == "4000 V  positive  1 of 3       0         0      1"
+
+    expect run_command("resume plan.json out")
+      == CommandResult { exit_code: 3, stdout: shown.stdout, stderr: told_of_reset }
+    expect Peers.fired.size == 1
+
+    expect run_command("resume plan.json out").exit_code == 1 and Peers.fired.size == 3
+    expect vbus_row("out") == "4000 V  positive  3 of 3       2         0      1"
+  })
+}
+
+test "a glitch that's counted after an abort doesn't stop the resume" {
+  on_vbus(3, () => {
+    abort_before_the_result("glitched")
+    expect run_command("resume plan.json out").exit_code == 1 and Peers.fired.size == 3
+  })
+}
+
 // ## A model
 // The report is compared with what the bench saw, through any mix of results and interruptions.
 
