@@ -2217,6 +2217,70 @@ test "a glitch that's counted after an abort doesn't stop the resume" {
   })
 }
 
+type Meanwhile = restart | report | move | give_up | settle | aborted_resume
+type Meanwhiles = List<Meanwhile> where it.size <= 4
+
+fn pass_the_time(meanwhile: Meanwhile) {
+  match meanwhile {
+    :restart => Peers.restart()
+    :report => expect vbus_row("out").contains("1 of 3       0         0      1")
+    :move => expect run_command("move out").exit_code == 0
+    :give_up => _ = run_command("give-up out VBUS")
+    :settle => expect run_command("settle out passed").exit_code == 2
+    :aborted_resume => {
+      process = start_command("resume plan.json out")
+      wait(500ms)
+      process.signal(:hup)
+      expect process.wait_for_exit(5s) == 129
+    }
+  }
+}
+
+// Nothing that a command prints after its abort is taken to have been heard.
+test "whenever an abort comes, no resume fires past a reset that wasn't heard of" (
+  after: Tenths,
+  is_disk_slow: Bool,
+  is_found_by_resume: Bool,
+  meanwhiles: Meanwhiles,
+) {
+  set_time_limit(300s)
+  on_slow_waker(3, () => {
+    Peers.verdicts[1] = "reset"
+    Peers.result_reply_ms = 300
+    if is_found_by_resume { kill_while_firing() }
+    process = start_driving("{if is_found_by_resume { "resume" } else { "run" }} plan.json out")
+    wait_for(5s, () => Peers.fired.size == 1)
+    if is_disk_slow { set_disk_fault(:slow(200ms), optional: true) }
+    wait(35ms * after)
+
+    was_heard = process.stderr().contains("discharge 1: reset")
+    was_counted = read_file("out/run.json")?.contains(`"reset":1`) == true
+    had_ended = process.exit_code() is not none
+    process.signal(:int)
+    expect process.wait_for_exit(10s) is not none
+    set_disk_fault(:ok)
+
+    if was_counted {
+      expect was_heard
+      if had_ended { expect run_command("resume plan.json out").exit_code == 1 }
+      return
+    }
+
+    is_pending = run_command("report out").stdout.contains("may have fired")
+    if not is_pending {
+      for meanwhile in meanwhiles { pass_the_time(meanwhile) }
+    }
+
+    stopped = run_command("resume plan.json out")
+    expect stopped.exit_code == 3 and stopped.stderr.ends_with(told_of_reset)
+    expect Peers.fired.size == 1
+
+    expect run_command("resume plan.json out").exit_code == 1
+    expect Peers.fired.size == if meanwhiles.has(:give_up) and not is_pending { 1 } else { 3 }
+    expect vbus_row("out").words().get(8) == "1"
+  })
+}
+
 // ## A model
 // The report is compared with what the bench saw, through any mix of results and interruptions.
 
