@@ -20,6 +20,7 @@
 13. A run keeps one margin from start to end, and no resume adds it a second time.
 14. The report shows the voltages that were really fired.
 15. No command changes another run's results.
+16. No resume fires past a reset that an abort kept from me.
 
 ## Other rules
 - A plan is refused if it repeats a pin, a level or a polarity, has an empty list or an unknown
@@ -36,8 +37,11 @@
 - A `give-up` that can't be saved exits with 2, and may still have taken effect. Repeating it makes
   sure: the pin is given up for good if that succeeds, or says that nothing is left.
 - A pin's name may start with a dash. One named `-h`, `--help` or `--` has to follow `--` in `give-up`.
+- A reset that I enter with `settle` needs no extra resume, even if an abort left that shot in doubt.
 - A reset stops the run with exit code 3 even if it leaves nothing to fire. The resume then gives
   the verdict.
+- A resume that's aborted while it tells of a reset counted after an abort, or can't save that it has,
+  leaves the next resume to tell of it again. One that can't save exits with 4.
 - If the controller's reason quotes GUN_URL's query, that's printed as `...`.
 - Only one command at a time may change a folder. `report` works at any time.
 - A command keeps to the folder that it opened, wherever that's moved, and whatever a link to it is

@@ -26,6 +26,10 @@ way,** so wait for the run to end before you reach for the device. The runner lo
 before it hands the command to the operating system. An abort between those two steps is missed.
 That's normally a few microseconds, but lasts longer if the run is suspended or stalled exactly there.
 
+An abort can also end whatever the run prints to, such as `tee`. So a reset that's counted after an
+abort stops the next resume, which names its setting, fires nothing, prints the report and exits with
+3. The resume after that goes on. Other resets need no extra resume.
+
 FOLDER may be a link. A command keeps to the folder that it opened, even if you rename that or point
 the link elsewhere, though its messages still use the old name. If you delete the folder, the run
 stops as one that can't be saved.

@@ -47,6 +47,7 @@ claim never uses files except [
   saved_run.give_up,
   Run.set_pending,
   Run.settle,
+  Run.set_unheard_reset,
 ]
 
 // A path may come to lead to another run. So a command opens one folder, once, and changes files
@@ -258,16 +259,32 @@ fn drive(edit run: Run) -> Exit {
 
   gun.wait_out_last_command()
   var refusal: Text? = none
-  (exit, why_stopped) = fire_the_rest(edit run, edit refusal)
+  (ending, why_stopped) = fire_the_rest(edit run, edit refusal)
   doubt = try_to_disarm()
 
   // The refusal may itself be why the run stopped, and is only told once.
   if refusal is some(said) and not (why_stopped else "").starts_with(said) { say(said) }
   if why_stopped is some(message) { say(message) }
   if doubt is some(reason) { say("the gun may still be armed, since {reason}") }
+  exit = if ending is :device_reset { note_reset_heard(edit run) } else { ending }
   print_report(run.state)
   exit
 }
+
+// The engineer has just been told of a reset, so the next resume may go on. But after an abort,
+// that may have reached nobody.
+fn note_reset_heard(edit run: Run) -> Exit {
+  if run.state.unheard_reset is none or abort.has_come() { return :device_reset }
+
+  as_cleanup(() => run.set_unheard_reset(none)) catch e {
+    say(cannot_save(e))
+    return :stopped
+  }
+
+  :device_reset
+}
+
+fn cannot_save(e: io.Error) -> Text { "the run can't be saved: {e}. Resume it when that's fixed" }
 
 // Since each arming, the gun has fired or been asked to disarm.
 spec fn leaves_no_shot_armed() -> Bool {
@@ -287,7 +304,7 @@ fn fire_the_rest(edit run: Run, edit refusal: Text?) -> (Exit, Text?) {
       Stop(:device_reset(setting)) => explain(:device_reset(setting))
       _ if tasks.is_canceled() => explain(:interrupted)  // An abort makes calls and saves fail.
       Stop(stop) => explain(stop)
-      io.Error(e) => (Exit.stopped, "the run can't be saved: {e}. Resume it when that's fixed")
+      io.Error(e) => (Exit.stopped, cannot_save(e))
     }
 
     return (exit, message)

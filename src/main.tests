@@ -2217,6 +2217,19 @@ test "a glitch that's counted after an abort doesn't stop the resume" {
   })
 }
 
+test "a resume that can't save that it told of a reset says so, and the next tells of it again" {
+  on_vbus(3, () => {
+    abort_before_the_result("reset")
+    set_disk_fault(:full)
+    stopped = run_command("resume plan.json out")
+    expect stopped.exit_code == 4
+    expect stopped.stderr.starts_with("{told_of_reset}esd: the run can't be saved")
+
+    set_disk_fault(:ok)
+    expect run_command("resume plan.json out").exit_code == 3 and Peers.fired.size == 1
+  })
+}
+
 type Meanwhile = restart | report | move | give_up | settle | aborted_resume
 type Meanwhiles = List<Meanwhile> where it.size <= 4
 

@@ -2,6 +2,7 @@
 import io
 import rate_limit
 import system
+import ./abort
 import ./gun { Gun, ShotId }
 import ./progress {
   Progress, Setting, Verdict, is_allowed, is_counted, is_in_order, is_safe, keeps_results,
@@ -44,6 +45,7 @@ pub fn carry_on(edit run: Run, edit refusal: Text?) fails Stop | io.Error {
   claim keeps_results((old run).state.progress, run.state.progress)
   claim if succeeds { hides_no_fault(run.state.progress) }
 
+  if run.state.unheard_reset is some(setting) { fail Stop.device_reset(setting) }
   if run.state.pending is not none { _ = settle_pending(edit run) }
 
   with Pace = rate_limit.Limiter.new(rate_limit.WindowLimit { n: 1, per: min_gap }) {
@@ -250,9 +252,22 @@ fn settle_pending(edit run: Run) -> Verdict? {
 
   // This comes before the save, since a resume goes straight on from a reset that's been saved.
   Log.line(shot_line(run, setting, verdict))
+  if verdict == :reset {
+    as_cleanup(() => count_reset(edit run, setting))
+    fail Stop.device_reset(setting)
+  }
+
   run.settle(verdict)
-  if verdict == :reset { fail Stop.device_reset(setting) }
   verdict
+}
+
+// An abort may end whatever the run prints to, so a reset that's counted after one is left for the
+// next resume to tell of.
+fn count_reset(edit run: Run, setting: Setting) {
+  if abort.has_come() { return run.settle(:reset, unheard_reset: setting) }
+
+  run.settle(:reset)
+  if abort.has_come() { run.set_unheard_reset(setting) }  // It came during that save.
 }
 
 // Why the engineer's word about a shot wasn't taken.

@@ -3,9 +3,10 @@ import client
 import fake_net
 import system { FakeDisk }
 import web
+import ./abort { Abort }
 import ./plan { Pin, Plan }
 import ./progress { Tally }
-import ./scripted { Exchange, Heard, against }
+import ./scripted { Exchange, Heard, NoAbort, against }
 
 fn controller() -> gun.Controller {
   gun.controller_at("http://gun:80", 10) catch e { panic("{e}") }
@@ -13,7 +14,7 @@ fn controller() -> gun.Controller {
 
 with fake_net, web.Http = client.new_pool(quiet: true)
 with Fs, Disk, FileInfo, FileControl = FakeDisk.new()
-with Gun = controller()
+with Gun = controller(), Abort = NoAbort {}
 
 const two_discharges = Plan {
   pins: [

@@ -16,6 +16,9 @@ pub data State {
   progress: Progress,
   pending: Pending?,
   address: Address? = none,  // The run belongs to it. Until there's one, any address will do.
+
+  // A reset that was counted after an abort, when there may have been nobody to tell.
+  unheard_reset: Setting? = none,
 } where pending is none or progress.next() is not none, "has a shot pending after the last one"
 
 State is Json { is_saved = true }
@@ -211,8 +214,13 @@ pub fn Run.set_pending(edit self, pending: Pending) {
 }
 
 // Counts the pending shot. With no verdict it never fired, which leaves a mark only if it's by
-// hand.
-pub fn Run.settle(edit self, verdict: Verdict?, by_hand: Bool = false) {
+// hand. An unheard reset goes in the same save, so no crash can leave it counted and unmarked.
+pub fn Run.settle(
+  edit self,
+  verdict: Verdict?,
+  by_hand: Bool = false,
+  unheard_reset: Setting? = none,
+) {
   require @state.pending is not none
   claim @state.progress.plan == old @state.progress.plan and @address == old @address
   claim if succeeds { @state.pending is none and @is_saved() }
@@ -234,5 +242,14 @@ pub fn Run.settle(edit self, verdict: Verdict?, by_hand: Bool = false) {
     progress.mark_not_fired()
   }
 
-  @save(State { ..@state, progress, pending: none })
+  @save(State { ..@state, progress, pending: none, unheard_reset })
+}
+
+pub fn Run.set_unheard_reset(edit self, unheard_reset: Setting?) {
+  claim identical(@state.progress, old @state.progress) and @address == old @address
+  claim @state.pending == old @state.pending
+  claim if succeeds { @state.unheard_reset == unheard_reset and @is_saved() }
+
+  // allow(slow-guard): saving the state visits the whole plan anyway.
+  @save(State { ..@state, unheard_reset })
 }

@@ -1,5 +1,15 @@
 // Plays the gun's controller on simulated sockets, from a script.
+import tasks
 import test_peers { with_peers }
+import ./abort { Abort }
+
+pub data NoAbort {}
+
+pub NoAbort is Abort {
+  fn wait(self, time: Duration) -> Abort.wait {
+    if tasks.sleep(time) is :woke { :quiet } else { :canceled }
+  }
+}
 
 // A request that should come next, such as "POST /arm", and its answer. With a status of 0, the
 // connection is reset instead.
