@@ -1108,8 +1108,8 @@ test "a refusal to fire is told of, though the shot is in doubt" {
   })
 }
 
-// What follows a refusal to fire, and the exit code after a 409 and after a 429, which is retried.
-table Sequel   | after_409: Int | after_429: Int {
+// What follows a refusal to fire, and the exit code after a 409, and after one that's retried.
+table Sequel   | after_409: Int | after_busy: Int {
   canceled     | 4              | 0
   fired_anyway | 0              | 0
   reset_anyway | 3              | 3
@@ -1122,7 +1122,7 @@ table Sequel   | after_409: Int | after_429: Int {
 
 test "whatever follows a refusal to fire, it's told of once, and not before the disarm" {
   set_time_limit(300s)
-  (status, sequel) = (each(409, 429), each(Sequel.all))
+  (status, sequel) = (each(409, 429, 503), each(Sequel.all))
   on_vbus(1, () => {
     Peers.mishaps[1] = Mishap {
       does_fire: sequel is :fired_anyway | :reset_anyway,
@@ -1146,7 +1146,7 @@ test "whatever follows a refusal to fire, it's told of once, and not before the 
 
     exit_code = process.wait_for_exit(1m)
     expect process.stderr().count("refused to fire: interlock open (status {status})") == 1
-    expect exit_code == if status == 409 { sequel.after_409 } else { sequel.after_429 }
+    expect exit_code == if status == 409 { sequel.after_409 } else { sequel.after_busy }
   })
 }
 
@@ -2291,6 +2291,52 @@ test "whenever an abort comes, no resume fires past a reset that wasn't heard of
     expect run_command("resume plan.json out").exit_code == 1
     expect Peers.fired.size == if meanwhiles.has(:give_up) and not is_pending { 1 } else { 3 }
     expect vbus_row("out").words().get(8) == "1"
+  })
+}
+
+// ## A busy controller
+
+fn busy(status: Int, seconds: Int) -> FakeResponse {
+  FakeResponse { ..refusal("cooling down"), status, headers: [("retry-after", "{seconds}")] }
+}
+
+// Returns once the gun has been disarmed, which has to be within a second of the fire command.
+fn start_on_busy_gun(reply: FakeResponse) -> HostProcess {
+  Peers.mishaps[1] = Mishap { reply }
+  since = checkpoint()
+  process = start_command("run plan.json out")
+  wait_for(5s, () => since.outgoing_calls("POST /shots").size == 1)
+  wait(600ms)  // The wait above looks every 400 ms.
+  expect Peers.armed is none
+  process
+}
+
+test "a fire command that's told to wait is disarmed at once, and all else waits" {
+  on_vbus(3, () => {
+    since = checkpoint()
+    expect start_on_busy_gun(busy(429, 20)).wait_for_exit(1m) == 0 and Peers.fired.size == 3
+    [_, _, fire, disarm, next, ..] = since.outgoing_calls("") else panic("the run went on")
+    expect disarm.contains("POST /disarm") and next.at - fire.at >= 20_000
+  })
+}
+
+test "a wait of an hour stops the run with its reason, and with the gun disarmed" {
+  on_vbus(3, () => {
+    status = each(429, 503)
+    process = start_on_busy_gun(busy(status, 3600))
+    expect process.wait_for_exit(1s) == 4 and not process.stderr().contains("may still be armed")
+    expect process.stderr().contains("refused to fire: cooling down (status {status})")
+    expect run_command("resume plan.json out").exit_code == 0 and Peers.fired.size == 3
+  })
+}
+
+test "an abort during that wait has no need to warn of the gun" {
+  on_vbus(3, () => {
+    process = start_on_busy_gun(busy(429, 20))
+    wait(each(0s, 13s, 14s, 15s, 16s, 18s))
+    process.signal(:int)
+    expect process.wait_for_exit(5s) == 130 and Peers.fired.is_empty()
+    expect process.stderr().ends_with("(status 429)\nesd: aborted. The run can be resumed\n")
   })
 }
 
