@@ -23,6 +23,8 @@ pub shared type Bench {
   pub result_reply_ms: Int = 0,
   pub gives_results: Bool = true,
   pub retry_after: Int? = none,  // The next request gets a 429 that asks for this many seconds.
+  pub refusals: Map<Int, FakeResponse> = Map(),  // by the request's number, from 0
+  pub requests: Int = 0,
   pub fired: List<Text> = [],
   pub last_fired_at: MonotonicTime? = none,
   pub level: Text = "",
@@ -77,6 +79,8 @@ pub Bench is Peers {
   fn respond(edit self, request: PeerRequest) -> FakeResponse {
     if request.peer == "spare" { return respond_as_spare(request) }
 
+    @requests += 1
+    if @refusals.get(@requests - 1) is some(reply) { return reply }
     if @retry_after.take() is some(seconds) {
       return FakeResponse { status: 429, headers: [("retry-after", "{seconds}")] }
     }

@@ -2340,6 +2340,68 @@ test "an abort during that wait has no need to warn of the gun" {
   })
 }
 
+table Delay | seconds: Int {
+  brief     | 2
+  middling  | 4
+  long      | 20
+  hour      | 3600
+}
+
+type RequestNumber = Int where 0 <= it <= 7
+data Rebuff { request: RequestNumber, is_503: Bool, delay: Delay }
+type Rebuffs = List<Rebuff> where 1 <= it.size <= 4
+type HalfSeconds = Int where 1 <= it <= 50
+
+test "whichever requests are told to wait, only a disarm's own wait holds a disarm back" (
+  rebuffs: Rebuffs,
+  rate: LowRate,
+  abort_after: HalfSeconds?,
+) {
+  set_time_limit(300s)
+  on_vbus(2, () => {
+    var waits_ms = Map<Int, Int>()
+    for rebuff in rebuffs {
+      Peers.refusals[rebuff.request] =
+        busy(if rebuff.is_503 { 503 } else { 429 }, rebuff.delay.seconds)
+      waits_ms[rebuff.request] = 1000 * rebuff.delay.seconds
+    }
+
+    since = checkpoint()
+    process = start_driving("run plan.json out --rate {rate}")
+    if abort_after is some(halves) {
+      wait(500ms * halves)
+      process.signal(:int)
+    }
+
+    expect process.wait_for_exit(if abort_after is none { 10m } else { 5100ms }) is not none
+
+    calls = since.outgoing_calls("")
+    var others_due = 0, disarm_due = 0, was_disarm_refused = false
+    for i, call in calls {
+      is_disarm = call.contains("POST /disarm")
+      expect call.at >= if is_disarm { disarm_due } else { others_due }
+      if i >= rate { expect call.at - calls[i - rate].at >= 1000 }
+
+      wait_ms = waits_ms.get(i) else continue
+      others_due = max(others_due, call.at + wait_ms)
+      if is_disarm {
+        disarm_due = call.at + wait_ms
+        was_disarm_refused = true
+      }
+
+      // The gun is still armed, and the disarm has only the rate to wait for.
+      if call.contains("/fire") {
+        expect calls[i + 1].contains("POST /disarm") and calls[i + 1].at - call.at <= 1200
+      }
+    }
+
+    if not was_disarm_refused {
+      expect calls.last()?.contains("POST /disarm") == true and Peers.armed is none
+      expect not process.stderr().contains("the controller didn't disarm")
+    }
+  })
+}
+
 // ## A model
 // The report is compared with what the bench saw, through any mix of results and interruptions.
 
