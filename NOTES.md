@@ -48,11 +48,12 @@
   pointed at. If it's deleted, a run stops as one that can't be saved.
 - If run.json is a link, a command that changes the run follows it only by a plain name, to a file
   in the same folder.
-- A refusal other than a 429, or a confirmation of some other setting, stops the run at once. But
-  after a refusal to fire, the controller is first asked about the shot. If it says that the shot
-  fired, that's counted as usual. If it can't say, the shot is in doubt, and `settle` takes my word.
-- The command that gets a refusal to fire, even a 429, tells me of it on standard error with its
-  reason, whatever follows.
+- A refusal other than a 429 or a 503, or a confirmation of some other setting, stops the run at
+  once. But after a refusal to fire, the controller is first asked about the shot. If it says that
+  the shot fired, that's counted as usual. If it can't say, the shot is in doubt, and `settle` takes
+  my word.
+- The command that gets a refusal to fire, even a 429 or a 503, tells me of it on standard error
+  with its reason, whatever follows.
 - A request has 10 s to be answered. Unless it's to fire, it's tried up to four times in a minute.
 - A fire command is never sent again. If it's lost and the gun didn't fire, that discharge starts
   again from its level, and the run stops after three such misfires in a row.
@@ -71,6 +72,11 @@
   code. A shot that the controller itself calls canceled gets no mark, and nor does one that was
   settled before the program kept these marks.
 - A command waits a second before its first request, so that the request limit also holds from one
-  command to the next. A 429 from the controller makes it wait longer.
+  command to the next.
+- A 429 holds later requests back for its Retry-After, and at least a second. A 503 does so only if
+  it has a Retry-After. A wait of over a minute stops the run. But a disarm keeps only to `--rate`
+  and to a wait that answered a disarm, so it's sent at once whatever another request was told.
+- An abort sits out a wait for the shot's result only if that ends within 3 s of the abort, so that
+  there's time to disarm. Otherwise the shot stays pending.
 - The report goes to standard output, and a line for each shot to standard error. That line comes
   before the result is saved, so a resume repeats it if the save didn't last.

@@ -119,7 +119,8 @@ line such as `Criterion B: failed at 6000 V. Withstood 4000 V.`
 
 A setting is `{"pin": "VBUS", "volts": 4000, "polarity": "positive"}`. Success is status 200, and a
 refusal is a 4xx, which may have `{"error": "why"}`. The controller switches to the setting's pin
-itself, so a run doesn't pause between pins.
+itself, so a run doesn't pause between pins. A busy controller answers 429 or 503, and may ask for a
+wait with Retry-After. A disarm doesn't wait, unless it was a disarm that got that answer.
 
 | Request | Answer |
 |-|-|

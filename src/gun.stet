@@ -3,6 +3,7 @@ import json { Json }
 import rate_limit
 import tasks
 import web
+import ./pacing { Lane, Paced }
 import ./progress { Setting }
 
 // The controller's name for one arming of the gun. It goes into a URL's path.
@@ -40,7 +41,7 @@ pub port Gun {
   read_back(shot: ShotId) within forever -> state(ShotState) | unknown | failed(Text)
 }
 
-pub type Controller { api: web.Client }
+pub type Controller { api: web.Client, limit: rate_limit.WindowLimit }
 
 // Remembers an unanswered request to arm, until the command ends. The Controller can't hold this
 // itself, since tests share it between tasks, and a shared type's methods can't wait.
@@ -65,11 +66,12 @@ pub fn controller_at(url: Url, rate: Rate) -> Controller {
     keep_last_response: true,  // It has the reason. An earlier try may still have been carried out.
   }
 
-  max_rate = rate_limit.WindowLimit { n: rate, per: rate_period }
-  Controller { api: web.Client { site: web.site(url), timeout: 10s, retry, max_rate } }
+  // Some requests take longer to arrive than others, so each counts for a tenth longer.
+  limit = rate_limit.WindowLimit { n: rate, per: rate_period + rate_period / 10 }
+  Controller { api: web.Client { site: web.site(url), timeout: 10s, retry }, limit }
 }
 
-// The client only counts its own process's requests, and the last command may just have used up the
+// Pacing only counts its own process's requests, and the last command may just have used up the
 // limit. An abort waits for this too, since it goes on to disarm the gun.
 pub fn wait_out_last_command() { _ = as_cleanup(() => tasks.sleep(rate_period)) }
 
@@ -87,7 +89,7 @@ pub Controller is Gun {
     }
 
     call = web.Request { method: "PUT", body: :json(json.encode(setting)) }
-    :now_at(@parse<Setting>(@api.send("/level", call)) catch e { return :failed(e.reason) })
+    :now_at(@parse<Setting>(@send("/level", call)) catch e { return :failed(e.reason) })
   }
 
   // A repeat can't add a discharge, since a shot whose id was lost is never fired.
@@ -99,7 +101,7 @@ pub Controller is Gun {
     }
 
     call = web.Request { method: "POST", body: :json(json.encode(setting)), effect: :repeatable }
-    answer = @api.send("/arm", call)
+    answer = @send("/arm", call)
     if not is_over(answer) { Arms.note_unanswered() }
     armed = @parse<Armed>(answer) catch e { return :failed(e.reason) }
     :armed(armed.shot)
@@ -110,10 +112,10 @@ pub Controller is Gun {
     claim web.Http.send.calls.size <= 1
     claim last web.Client.send returned reply and (result is :fired) == (reply.status() == 200)
 
-    answer = @api.send("/shots/{shot}/fire", web.Request { method: "POST", effect: :once })
+    answer = @send("/shots/{shot}/fire", web.Request { method: "POST", effect: :once })
     match answer.status() {
       some(200) => :fired
-      some(429) => :busy(@describe(answer))
+      some(429 | 503) => :busy(@describe(answer))
       some(status) if 400 <= status < 500 => :refused(@describe(answer))
       else => :unclear(@describe(answer))
     }
@@ -122,7 +124,7 @@ pub Controller is Gun {
   fn disarm(self) -> Gun.disarm {
     claim last web.Client.send returned reply and (result is :disarmed) == (reply.status() == 200)
 
-    answer = @api.send("/disarm", web.Request { method: "POST", effect: :repeatable })
+    answer = @send("/disarm", web.Request { method: "POST", effect: :repeatable }, :disarm)
     if answer.status() == 200 { :disarmed } else { :failed(@describe(answer)) }
   }
 
@@ -138,11 +140,15 @@ pub Controller is Gun {
     // An outage doesn't pass for a forgotten shot, which the engineer could then overrule.
     claim last web.Client.send returned reply and (result is :unknown) == (reply.status() == 404)
 
-    answer = @api.send("/shots/{shot}", web.Request {})
+    answer = pacing.leaving_time_to_disarm(() => @send("/shots/{shot}", web.Request {}))
     if answer.status() == 404 { return :unknown }
     found = @parse<Shot>(answer) catch e { return :failed(e.reason) }
     :state(found.state)
   }
+}
+
+fn Controller.send(self, path: Url, call: web.Request, lane: Lane = :other) -> web.SendResult {
+  with web.Http = Paced { limit: @limit, lane } { @api.send(path, call) }
 }
 
 // Every try of the call has been carried out or refused, so none can take effect later.

@@ -1,13 +1,14 @@
 import client
 import fake_net
-import ./scripted { Exchange, against }
+import ./abort { Abort }
+import ./scripted { Exchange, NoAbort, against }
 
-fn slow_controller() -> Controller {
-  controller_at("http://gun:80", 2) catch e { panic("{e}") }
+fn controller(rate: Rate) -> Controller {
+  controller_at("http://gun:80", rate) catch e { panic("{e}") }
 }
 
 with fake_net, web.Http = client.new_pool(quiet: true)
-with Gun = slow_controller()
+with Abort = NoAbort {}, Gun = controller(2)
 
 const vbus = Setting { pin: "VBUS", volts: 4000, polarity: :negative }
 const vbus_json = `{"pin":"VBUS","volts":4000,"polarity":"negative"}`
@@ -41,17 +42,20 @@ test "a request has ten seconds to be answered" {
   _ = against(script, () => { expect Gun.set_level(vbus) == :now_at(vbus) })
 }
 
-test "a 429 holds back the next request, even after a fire command" {
+test "a 429 holds back the next request, even after a fire command, but not a disarm" {
   script = [
     Exchange { request: "POST /shots/s1/fire", status: 429 },
     Exchange { request: "POST /disarm" },
+    Exchange { request: "GET /shots/s1", status: 404 },
   ]
-  heard = against(script, () => {
+  heard = against(script, () => with Gun = controller(10) {
     expect Gun.fire("s1") is :busy(_)
     expect Gun.disarm() is :disarmed
+    expect Gun.read_back("s1") is :unknown
   })
 
-  expect heard[1].at_ms - heard[0].at_ms >= 1000
+  expect heard[1].at_ms - heard[0].at_ms < 100
+  expect heard[2].at_ms - heard[0].at_ms >= 1000
 }
 
 test "a refusal gives the controller's reason" {
@@ -105,7 +109,7 @@ test "a fire command is never sent again" {
   status = each(0, 202, 429, 500, 503)
   _ = against([Exchange { request: "POST /shots/s1/fire", status }], () => {
     answer = Gun.fire("s1")
-    expect if status == 429 { answer is :busy(_) } else { answer is :unclear(_) }
+    expect if status is 429 | 503 { answer is :busy(_) } else { answer is :unclear(_) }
   })
 }
 

@@ -14,7 +14,7 @@ fn controller() -> gun.Controller {
 
 with fake_net, web.Http = client.new_pool(quiet: true)
 with Fs, Disk, FileInfo, FileControl = FakeDisk.new()
-with Gun = controller(), Abort = NoAbort {}
+with Abort = NoAbort {}, Gun = controller()
 
 const two_discharges = Plan {
   pins: [
