@@ -2402,6 +2402,26 @@ test "whichever requests are told to wait, only a disarm's own wait holds a disa
   })
 }
 
+// ## A save that fails
+
+test "a shot's result is told even if every save fails once it has fired" {
+  on_vbus(3, () => {
+    Peers.verdicts[1] = "reset"
+    Peers.fire_reply_ms = 500
+    process = start_command("run plan.json out")
+    wait_for(5s, () => Peers.fired.size == 1)
+    set_disk_fault(each(:full, :error))
+    expect process.wait_for_exit(1m) == 4 and Peers.fired.size == 1 and Peers.armed is none
+    expect process.stderr()
+      .starts_with("VBUS at 4000 V positive, discharge 1: reset\nesd: the run can't be saved: ")
+    expect process.stdout().ends_with("may have fired, and isn't counted yet.\n")
+
+    set_disk_fault(:ok)
+    expect run_command("resume plan.json out").exit_code == 3 and Peers.fired.size == 1
+    expect vbus_row("out") == "4000 V  positive  1 of 3       0         0      1"
+  })
+}
+
 // ## A model
 // The report is compared with what the bench saw, through any mix of results and interruptions.
 
