@@ -2422,6 +2422,29 @@ test "a shot's result is told even if every save fails once it has fired" {
   })
 }
 
+test "wherever the disk fails, every discharge is told with its result, and the run stops" {
+  set_time_limit(300s)
+  on_vbus(2, () => {
+    Peers.verdicts[1] = "glitched"
+    Peers.verdicts[2] = "reset"
+    is_reply_lost = each(false, true)
+    if is_reply_lost { Peers.mishaps[2] = Mishap { does_fire: true } }
+    process = start_driving("run plan.json out")
+
+    // A shot has three saves of two syncs each, or two if the fire command's reply is lost.
+    syncs = if is_reply_lost { 10 } else { 12 }
+    set_disk_fault(:error_after(each(0..syncs)))
+    expect process.wait_for_exit(1m) == 4 and Peers.armed is none
+
+    lines = process.stderr().lines()
+    expect lines.size == Peers.fired.size + 1
+    expect lines[Peers.fired.size].starts_with("esd: the run can't be saved")
+    for number in 1..=Peers.fired.size {
+      expect lines[number - 1] == "VBUS at 4000 V positive, discharge {number}: {seen_at(number)}"
+    }
+  })
+}
+
 // ## A model
 // The report is compared with what the bench saw, through any mix of results and interruptions.
 

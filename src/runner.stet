@@ -116,6 +116,9 @@ fn attempt(edit run: Run, setting: Setting, edit refusal: Text?) -> Text? {
       == (old run).state.progress.tally(setting).fired() + if result is none { 1 } else { 0 }
   }
 
+  // Whatever becomes of the disk, the controller is asked about a shot that it said it fired.
+  claim after Gun.fire(shot) returned :fired { Gun.read_back(shot) called }
+
   // However this ends, even by a reset, a shot that was sent is either counted as the controller
   // read it back, or stays pending. Nothing else changes a count.
   claim after Gun.fire(shot) returned _ {
