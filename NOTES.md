@@ -80,3 +80,5 @@
   there's time to disarm. Otherwise the shot stays pending.
 - The report goes to standard output, and a line for each shot to standard error. That line comes
   before the result is saved, so a resume repeats it if the save didn't last.
+- If the save after a discharge fails, the run still asks for the result and prints the shot's line,
+  if the controller gives it. It then exits with 4, even after a reset, and the shot stays pending.

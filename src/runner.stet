@@ -153,7 +153,7 @@ fn attempt(edit run: Run, setting: Setting, edit refusal: Text?) -> Text? {
 
   // An abort waits for this, since the controller may be switched off before the resume.
   verdict = as_cleanup(() => {
-    if answer is :fired { run.set_pending(Pending { shot, is_acknowledged: true }) }
+    if answer is :fired { acknowledge(edit run, shot, setting) }
     settle_pending(edit run)
   })
 
@@ -163,6 +163,17 @@ fn attempt(edit run: Run, setting: Setting, edit refusal: Text?) -> Text? {
     :refused(reason) => fail Stop.controller(describe_refusal(reason))
     :busy(reason) | :unclear(reason) => reason
     :fired | :timed_out | :canceled | :malformed => fail Stop.interrupted
+  }
+}
+
+// Saves the controller's word that the shot fired. If that fails, the engineer is still told its
+// result, which the controller may have forgotten by the resume.
+fn acknowledge(edit run: Run, shot: ShotId, setting: Setting) {
+  pending = Pending { shot, is_acknowledged: true }
+  run.set_pending(pending) catch unsaved {
+    fate = find_out(pending) catch _ { :unknown }  // The run stops for the failed save either way.
+    if fate is :known(verdict) { Log.line(shot_line(run, setting, verdict)) }
+    fail unsaved
   }
 }
 
