@@ -1,9 +1,11 @@
-// The engineer's abort, which cancels the command.
-//
-// The cancel only comes once a task has woken to the signal, and other work can run before that. So
-// unlike `sockets.until_signal`, this also lets that work ask for the signal itself.
+// Lets the command ask whether the engineer has aborted it. `sockets.until_signal` cancels it too,
+// but only once a task has woken to the signal, and other work can run before that.
 import sockets { Signals }
 import tasks
+import unix { SignalKind }
+
+pub const signals: [SignalKind] = [:int, :term, :hup]
+pub const grace = 10s  // from the signal until the program is killed
 
 pub port Abort {
   // Waits this long at most. Even with 0s, it finds a signal as soon as that's been sent.
@@ -21,24 +23,15 @@ pub fn has_come() -> Bool {
 // With no level, the signals couldn't be caught, and end the program at once.
 pub type Watch { level: Int? }
 
-const grace = 10s  // from the signal until the program is killed
-
 pub fn Watch.new() -> Watch {
-  match Signals.catch([:int, :term, :hup], false, grace.ms()) {
+  match Signals.catch(signals, false, grace.ms()) {
     :held(level, _) => Watch { level }
     :failed(_) => Watch { level: none }
   }
 }
 
-// Runs the command, and cancels it at an abort. The program then ends by that signal.
-pub fn Watch.over<R: Any>(self, command: fn() -> R) -> R {
-  outcome = tasks.cancel_when(command, () => while @wait(forever) is :quiet {})
-  if @level is some(level) and Signals.release(level, false) is some(signal) {
-    Signals.exit_with_signal(signal)
-  }
-
-  outcome
-}
+// Stops watching, and returns the signal if one came.
+pub fn Watch.end(self) -> SignalKind? { Signals.release(try @level, false) }
 
 pub Watch is Abort {
   fn wait(self, time: Duration) -> Abort.wait {

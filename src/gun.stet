@@ -109,7 +109,7 @@ pub Controller is Gun {
 
   fn fire(self, shot: ShotId) -> Gun.fire {
     // The client's retries never apply to it, and only a 200 shows that the gun fired.
-    claim web.Http.send.calls.size <= 1
+    claim Paced.send.calls.size <= 1
     claim last web.Client.send returned reply and (result is :fired) == (reply.status() == 200)
 
     answer = @send("/shots/{shot}/fire", web.Request { method: "POST", effect: :once })

@@ -5,6 +5,7 @@ import error
 import io
 import net { Net }
 import settings
+import sockets
 import system
 import tasks
 import web
@@ -34,6 +35,7 @@ claim never uses progress.Progress.mark_not_fired except [Run.settle]
 claim never uses Run.settle except [runner.settle_pending, runner.settle_by_hand]
 claim never uses runner.settle_by_hand except [settle_shot]
 claim never uses Run.set_pending except [runner.attempt]
+claim never uses Run.set_unheard_reset except [runner.count_reset, note_reset_heard]
 
 // Only the engineer gives a pin up.
 claim never uses progress.Progress.give_up except [saved_run.give_up]
@@ -71,8 +73,9 @@ claim before runner.carry_on(run, _) {
 
 // A request is only sent for a run that belongs to GUN_URL's address, or doesn't have one yet.
 claim never uses gun.controller_at except [find_controller]
+claim never uses web.Client.send except [gun.Controller.send]
 
-claim before web.Client.send(_, _, _) {
+claim before gun.Controller.send(_, _, _, _) {
   (saved_run.create returned _ or saved_run.Held.load returned _)
     and every saved_run.Held.load(_) returned state {
       if state.address is some(own) { is_at_gun_url(own) }
@@ -274,6 +277,8 @@ fn drive(edit run: Run) -> Exit {
 // The engineer has just been told of a reset, so the next resume may go on. But after an abort,
 // that may have reached nobody.
 fn note_reset_heard(edit run: Run) -> Exit {
+  claim before Run.set_unheard_reset(_, _) { last abort.has_come() returned false }
+
   if run.state.unheard_reset is none or abort.has_come() { return :device_reset }
 
   as_cleanup(() => run.set_unheard_reset(none)) catch e {
@@ -371,8 +376,14 @@ fn main() -> u8 {
   options = cli.read<Options>("esd") catch e { return cli.report(e) }
 
   watch = abort.Watch()
-  with Abort = watch, Net = Interlock {} {
-    // The client would log a failed request at once, and might wait for that with the gun armed.
-    with web.Http = client.new_pool(quiet: true) { watch.over(() => perform(options.command)).code }
-  }
+  (exit, received) = sockets.until_signal(abort.signals, abort.grace, () => {
+    with Abort = watch, Net = Interlock {} {
+      // The client would log a failed request at once, and might wait for that with the gun armed.
+      with web.Http = client.new_pool(quiet: true) { perform(options.command) }
+    }
+  })
+
+  watched = watch.end()
+  if (received else watched) is some(signal) { Signals.exit_with_signal(signal) }
+  exit.code
 }

@@ -39,6 +39,8 @@ pub data Paced { limit: WindowLimit, lane: Lane }
 
 pub Paced is web.Http {
   fn send(self, url: Url, via: web.Route, request: web.Request) -> web.Http.send {
+    claim web.Http.send.calls.size <= 1
+
     while Traffic.try_turn(@limit, @lane, Clock.monotonic()) is :wait(time) {
       if time >= tasks.deadline_left() { return :ok(:not_sent(:no_turn(:timed_out))) }
       if tasks.sleep(time) is not :woke { return :ok(:not_sent(:no_turn(:by_sibling))) }

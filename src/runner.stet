@@ -37,6 +37,15 @@ pub fn carry_on(edit run: Run, edit refusal: Text?) fails Stop | io.Error {
   // Nothing is fired once the device is known to have reset.
   claim before Gun.fire(_) { Gun.read_back never returned :state(:reset) }
 
+  // A reset that's waiting to be told of stops it, with nothing fired and nothing changed.
+  claim if (old run).state.unheard_reset is some(setting) {
+    fails Stop(:device_reset(named))
+      and named == setting
+      and Gun.arm never called
+      and Gun.fire never called
+      and identical(run.state, (old run).state)
+  }
+
   // It only succeeds once the whole plan has been counted or skipped.
   claim run.state.progress.plan == (old run).state.progress.plan
   claim if succeeds { run.state.progress.next() is none }
@@ -278,6 +287,10 @@ fn settle_pending(edit run: Run) -> Verdict? {
 // An abort may end whatever the run prints to, so a reset that's counted after one is left for the
 // next resume to tell of.
 fn count_reset(edit run: Run, setting: Setting) {
+  claim if succeeds {
+    (abort.has_come returned true) == (run.state.unheard_reset == setting)
+  }
+
   if abort.has_come() { return run.settle(:reset, unheard_reset: setting) }
 
   run.settle(:reset)

@@ -87,6 +87,11 @@ pub fn open(folder: Path, address: Address) -> Run {
     last Held.load(_) returned state and identical(result.state, state)
   }
 
+  claim if succeeds {
+    result.address == address
+      and every Held.load(_) returned state { state.address is none or state.address == address }
+  }
+
   held = hold(folder)
   state = held.load()
   if state.address is some(own) and own != address {
@@ -224,6 +229,7 @@ pub fn Run.settle(
   require @state.pending is not none
   claim @state.progress.plan == old @state.progress.plan and @address == old @address
   claim if succeeds { @state.pending is none and @is_saved() }
+  claim if succeeds { @state.unheard_reset == unheard_reset }
   claim if succeeds and (old @state.progress).next() is some(due) {
     @state.progress.tally(due).fired()
       == (old @state.progress).tally(due).fired() + if verdict is none { 0 } else { 1 }
