@@ -40,8 +40,8 @@
 - A reset that I enter with `settle` needs no extra resume, even if an abort left that shot in doubt.
 - A reset stops the run with exit code 3 even if it leaves nothing to fire. The resume then gives
   the verdict.
-- A resume that's aborted while it tells of a reset counted after an abort, or can't save that it has,
-  leaves the next resume to tell of it again. One that can't save exits with 4.
+- A resume that stops at a reset counted after an abort leaves the next to tell of it again if it's
+  aborted too, can't write the message, or can't save that it has. In the last case it exits with 4.
 - If the controller's reason quotes GUN_URL's query, that's printed as `...`.
 - Only one command at a time may change a folder. `report` works at any time.
 - A command keeps to the folder that it opened, wherever that's moved, and whatever a link to it is

@@ -8,6 +8,7 @@ import settings
 import sockets
 import system
 import tasks
+import unix { Stderr }
 import web
 import ./abort { Abort }
 import ./gun { Gun }
@@ -35,7 +36,7 @@ claim never uses progress.Progress.mark_not_fired except [Run.settle]
 claim never uses Run.settle except [runner.settle_pending, runner.settle_by_hand]
 claim never uses runner.settle_by_hand except [settle_shot]
 claim never uses Run.set_pending except [runner.attempt]
-claim never uses Run.set_unheard_reset except [runner.count_reset, note_reset_heard]
+claim never uses Run.set_unheard_reset except [runner.count_reset, tell_of_unheard_reset]
 
 // Only the engineer gives a pin up.
 claim never uses progress.Progress.give_up except [saved_run.give_up]
@@ -256,6 +257,7 @@ fn drive(edit run: Run) -> Exit {
 
   // A print can wait forever for its reader, so none comes while a shot is left armed.
   claim before Log.line(_) { leaves_no_shot_armed() }
+  claim before Stderr.write(_) { leaves_no_shot_armed() }
   claim before Stdout.write(_) { leaves_no_shot_armed() }
 
   claim last print_report(printed) returned _ and identical(printed, run.state)
@@ -267,19 +269,26 @@ fn drive(edit run: Run) -> Exit {
 
   // The refusal may itself be why the run stopped, and is only told once.
   if refusal is some(said) and not (why_stopped else "").starts_with(said) { say(said) }
-  if why_stopped is some(message) { say(message) }
+  var exit = ending
+  if why_stopped is some(message) {
+    if run.state.unheard_reset is none or abort.has_come() {
+      say(message)
+    } else {
+      exit = tell_of_unheard_reset(edit run, message)
+    }
+  }
+
   if doubt is some(reason) { say("the gun may still be armed, since {reason}") }
-  exit = if ending is :device_reset { note_reset_heard(edit run) } else { ending }
   print_report(run.state)
   exit
 }
 
-// The engineer has just been told of a reset, so the next resume may go on. But after an abort,
-// that may have reached nobody.
-fn note_reset_heard(edit run: Run) -> Exit {
+// Once the engineer has heard this, the next resume may go on.
+fn tell_of_unheard_reset(edit run: Run, message: Str) -> Exit {
   claim before Run.set_unheard_reset(_, _) { last abort.has_come() returned false }
 
-  if run.state.unheard_reset is none or abort.has_come() { return :device_reset }
+  // Unlike `say`, this shows whether the message was written.
+  if Stderr.write("esd: {message}\n") is not :done or abort.has_come() { return :device_reset }
 
   as_cleanup(() => run.set_unheard_reset(none)) catch e {
     say(cannot_save(e))

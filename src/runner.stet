@@ -2,6 +2,7 @@
 import io
 import rate_limit
 import system
+import tasks
 import ./abort
 import ./gun { Gun, ShotId }
 import ./progress {
@@ -276,7 +277,8 @@ fn settle_pending(edit run: Run) -> Verdict? {
   // This comes before the save, since a resume goes straight on from a reset that's been saved.
   Log.line(shot_line(run, setting, verdict))
   if verdict == :reset {
-    as_cleanup(() => count_reset(edit run, setting))
+    // If nobody's reading, that line may have used up all of an abort's time for cleaning up.
+    tasks.uncanceled(forever, () => count_reset(edit run, setting))
     fail Stop.device_reset(setting)
   }
 
