@@ -28,7 +28,12 @@ That's normally a few microseconds, but lasts longer if the run is suspended or 
 
 An abort can also end whatever the run prints to, such as `tee`. So a reset that's counted after an
 abort stops the next resume, which names its setting, fires nothing, prints the report and exits with
-3. The resume after that goes on. Other resets need no extra resume.
+3. The resume after that goes on, unless this one was aborted too, or couldn't write its message or
+save. Other resets need no extra resume.
+
+If the save after a discharge fails, the run still asks for that shot's result and prints its line.
+It then stops with 4, and the shot stays pending. If the controller restarts before you resume,
+settle the shot as that line says.
 
 FOLDER may be a link. A command keeps to the folder that it opened, even if you rename that or point
 the link elsewhere, though its messages still use the old name. If you delete the folder, the run
@@ -154,6 +159,10 @@ All of this trusts the controller to keep to that API. The proofs share these li
 - Pins and levels come in the plan's order. It fires only at a setting that the plan lists, once
   every earlier pin, and every earlier level of that pin, has all its discharges counted or skipped.
 - Once a command has read back a reset, it fires nothing more.
+- If a reset is saved as counted after an abort, a resume stops at it without arming or firing.
+  That every such reset is saved so, and stays so until you're told, is only tested.
+- Once the controller has said that a shot fired, it's asked for the result, even if a save fails.
+  That the result is then printed is only tested.
 - A run that has armed the gun asks to disarm it afterward, whether it finishes or stops. After
   each arming, it prints nothing of its own until it has fired or asked to disarm.
 - It uses the network for nothing but the gun's operations.
@@ -221,7 +230,8 @@ All of this trusts the controller to keep to that API. The proofs share these li
 - That the gun's real discharges are a second apart and match the counts, with the right results,
   across lost, late and refused requests, kills, power cuts and clock changes.
 - That a failure's skips and a give-up last through kills, power cuts and a failing disk.
-- All that happens after an abort, and when two commands run at once.
+- All that happens after an abort, and when two commands run at once. That includes an abort's
+  stopping a fire command that hasn't been sent.
 - That the gun really ends up disarmed or you're warned, and that you're told of a reset before a
   resume goes on from it.
 - That you're told of each refusal to fire, with its reason.
@@ -229,7 +239,8 @@ All of this trusts the controller to keep to that API. The proofs share these li
 - That a query is never saved or printed. If the controller's reason quotes just a part of it, such
   as the key, that part is printed.
 - That a run which was saved without an address, or before criteria or margins, still opens.
-- The HTTP requests' retries and rate, including from one command to the next.
+- The HTTP requests' retries and rate, including from one command to the next. That they obey a busy
+  controller's waits, and that a disarm doesn't wait for another request's.
 - The report's text, including its marks. It's compared with what a fake gun saw, through generated
   glitches, resets, signals, controller restarts and settled shots. The `skipped` marks and each
   pin's last line are compared with a model, on generated plans, failures and give-ups.
