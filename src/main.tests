@@ -2091,7 +2091,14 @@ type SlowToWake {}
 
 SlowToWake is Signals {
   fn received(self, level: Int, ms: Int) -> Signals.received {
+    asked_at = Clock.monotonic()
     answer = Signals.received(level, ms)
+
+    // A simulated answer takes 2 ms to come back, and a suspension in that time makes it stale. No
+    // program can tell that from a suspension just before its write, the limit that README.md
+    // gives.
+    if ms == 0 and Clock.monotonic() - asked_at >= 100ms { return Signals.received(level, 0) }
+
     if ms > 0 and answer is :ok(_) { _ = tasks.sleep(500ms) }
     answer
   }
