@@ -22,7 +22,6 @@ pub shared type Bench {
   pub fire_reply_ms: Int = 0,
   pub result_reply_ms: Int = 0,
   pub gives_results: Bool = true,
-  pub retry_after: Int? = none,  // The next request gets a 429 that asks for this many seconds.
   pub refusals: Map<Int, FakeResponse> = Map(),  // by the request's number, from 0
   pub requests: Int = 0,
   pub fired: List<Text> = [],
@@ -36,6 +35,11 @@ pub shared type Bench {
 
 pub fn refusal(reason: Str) -> FakeResponse {
   FakeResponse { status: 409, body: "\{\"error\":\"{reason}\"\}" }
+}
+
+// A refusal that asks for a wait, and gives no reason.
+pub fn retry_after(seconds: Int, status: Int = 429) -> FakeResponse {
+  FakeResponse { status, headers: [("retry-after", "{seconds}")] }
 }
 
 fn setting_in(request: PeerRequest) -> Text {
@@ -81,9 +85,6 @@ pub Bench is Peers {
 
     @requests += 1
     if @refusals.get(@requests - 1) is some(reply) { return reply }
-    if @retry_after.take() is some(seconds) {
-      return FakeResponse { status: 429, headers: [("retry-after", "{seconds}")] }
-    }
 
     // The controller answers below /left too, which makes a second address on the same port.
     match request.route.filter(part => part != "left") {

@@ -7,7 +7,7 @@ import server/scenarios {
   set_disk_fault, set_peer_behavior, start_command, wait, wait_for, move_clock, read_file,
   checkpoint, peer_address, main_host, power_loss, run_command, set_peer, write_file,
 }
-import ./bench { Bench, Mishap, planned, refusal }
+import ./bench { Bench, Mishap, planned, refusal, retry_after }
 
 with scenarios
 with Peers = Bench {}
@@ -153,12 +153,12 @@ test "--rate holds between a run and its resume" {
 test "a busy controller is waited for, unless it asks for over a minute" {
   on_bench(() => {
     since = checkpoint()
-    Peers.retry_after = 50
+    Peers.refusals[0] = retry_after(50)
     expect run_command("run plan.json out").exit_code == 0
     calls = since.outgoing_calls("")
     expect calls[1].at - calls[0].at >= 50_000
 
-    Peers.retry_after = 70
+    Peers.refusals[Peers.requests] = retry_after(70)
     expect run_command("run plan.json other").exit_code == 4 and Peers.fired == planned
   })
 }
@@ -2304,7 +2304,7 @@ test "whenever an abort comes, no resume fires past a reset that wasn't heard of
 // ## A busy controller
 
 fn busy(status: Int, seconds: Int) -> FakeResponse {
-  FakeResponse { ..refusal("cooling down"), status, headers: [("retry-after", "{seconds}")] }
+  FakeResponse { ..retry_after(seconds, status), body: refusal("cooling down").body }
 }
 
 // Returns once the gun has been disarmed, which has to be within a second of the fire command.
