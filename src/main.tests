@@ -8,29 +8,13 @@ import server/scenarios {
   checkpoint, peer_address, main_host, power_loss, run_command, set_peer, write_file,
 }
 import ./bench { Bench, Mishap, planned, refusal, retry_after }
+import ./end_to_end/machine {
+  demo_plan, on_bench, on_machine, on_short_plan, on_vbus, run_or_resume, short_plan, short_planned,
+  start_driving, vbus_plan,
+}
 
 with scenarios
 with Peers = Bench {}
-
-const demo_plan: [u8] = embed "../demo/plan.json"
-
-fn on_bench(story: fn()) {
-  variables: [Str] = ["GUN_URL={peer_address("gun")}"]
-  scenarios.run(
-    main,
-    autostart: false,
-    settings: variables,
-    files: [("plan.json", demo_plan)],
-    story,
-  )
-}
-
-// Starts a command, and returns as its first request is due.
-fn start_driving(command: Str) -> HostProcess {
-  process = start_command(command)
-  wait(1s)
-  process
-}
 
 test "check describes a plan" {
   on_bench(() => {
@@ -184,26 +168,20 @@ test "nothing is printed between a lost fire command and the disarm that follows
 }
 
 test "a run needs the controller's address" {
-  scenarios.run(main, autostart: false, files: [("plan.json", demo_plan)], () => {
+  on_machine(() => {
     expect run_command("run plan.json out")
       == CommandResult { exit_code: 2, stderr: "esd: GUN_URL isn't set\n" }
   })
 }
 
 test "a command that can't be understood or can't reach a gun never exits with 0" {
-  scenarios.run(
-    main,
-    autostart: false,
-    settings: ["GUN_URL=gun"],
-    files: [("plan.json", demo_plan)],
-    () => {
-      for command in ["run plan.json out", "run plan.json", "settle out pased", "report out", ""] {
-        expect run_command(command).exit_code == 2
-      }
+  on_machine(gun_url: "gun", () => {
+    for command in ["run plan.json out", "run plan.json", "settle out pased", "report out", ""] {
+      expect run_command(command).exit_code == 2
+    }
 
-      expect read_file("out/run.json") is none
-    },
-  )
+    expect read_file("out/run.json") is none
+  })
 }
 
 test "after a reset, a resume goes on with the next discharge" {
@@ -466,28 +444,8 @@ test "a shot that the controller said it fired can't be settled as not fired" {
 // ## Faults
 // The bench checks the gap, the level and the order at every discharge.
 
-const short_plan = `{"pins":[{"name":"A","max_volts":500,"levels":[500],"polarities":["negative","positive"],"count":2}]}`
-
-const short_planned: List<Text> = [
-  "A 500 negative", "A 500 positive", "A 500 negative", "A 500 positive",
-]
-
-fn on_short_plan(story: fn()) {
-  on_bench(() => {
-    write_file("plan.json", short_plan)
-    Peers.expected = short_planned
-    Peers.verdicts[2] = "glitched"
-    story()
-  })
-}
-
-fn start_or_resume() -> CommandResult {
-  verb = if read_file("out/run.json") is none { "run" } else { "resume" }
-  run_command("{verb} plan.json out")
-}
-
 fn expect_exact_finish() {
-  run = start_or_resume()
+  run = run_command(run_or_resume())
   wait(1m)  // Any request that was held up arrives in this time.
   expect Peers.fired == short_planned
   expect run.exit_code == 1 and run.stdout == """
@@ -503,7 +461,7 @@ fn expect_exact_finish() {
 test "whatever fails in a run and its resume, each discharge is fired and counted once" {
   set_time_limit(300s)
   on_short_plan(() => {
-    simulate(() => for _ in 0..2 { _ = start_or_resume() })
+    simulate(() => for _ in 0..2 { _ = run_command(run_or_resume()) })
     expect_exact_finish()
   })
 }
@@ -513,7 +471,10 @@ test "whatever fails, nothing is fired after a reset until the engineer has been
   on_short_plan(() => {
     Peers.verdicts[1] = "reset"
     run = simulate(() => run_command("run plan.json out"))
-    if not run.stderr.contains("discharge 1: reset") { expect start_or_resume().exit_code == 3 }
+    if not run.stderr.contains("discharge 1: reset") {
+      expect run_command(run_or_resume()).exit_code == 3
+    }
+
     expect Peers.fired.size == 1
   })
 }
@@ -542,7 +503,7 @@ test "a flaky controller that acts on requests late can't break the rules" (perc
   set_time_limit(300s)
   on_short_plan(() => {
     set_peer("gun", :flaky(percent))
-    for _ in 0..6 { _ = start_or_resume() }
+    for _ in 0..6 { _ = run_command(run_or_resume()) }
     set_peer("gun", :ok)
     wait(1m)
     expect_exact_finish()
@@ -616,9 +577,7 @@ test "two engineers who start the same run at once don't double it" {
 }
 
 test "two different runs on one gun still keep the gap, and count their own shots" {
-  on_bench(() => {
-    write_file("plan.json", short_plan.replace(`,"positive"`, ""))
-    Peers.expected = List.filled(4, "A 500 negative")
+  on_bench(short_plan.replace(`,"positive"`, ""), List.filled(4, "A 500 negative"), () => {
     first = start_command("run plan.json out0")
     wait(each(100ms, 900ms, 1100ms, 1900ms))
     second = start_command("run plan.json out1")
@@ -643,8 +602,7 @@ test "no series of commands goes over the request limit" (rate: LowRate, turns: 
     since = checkpoint()
     Peers.verdicts[1] = "reset"
     for turn in turns {
-      verb = if read_file("out/run.json") is none { "run" } else { "resume" }
-      command: Text = if turn.is_settle { "settle out passed" } else { "{verb} plan.json out" }
+      command: Text = if turn.is_settle { "settle out passed" } else { run_or_resume() }
       process = start_command("{command} --rate {rate}")
       if turn.cut is some((after, signal)) {
         wait(100ms * after)
@@ -661,19 +619,6 @@ test "no series of commands goes over the request limit" (rate: LowRate, turns: 
 
 // ## A run's own bench
 // These peers are the same Bench, so a request's peer is all that tells one address from another.
-
-fn vbus_plan(count: Int) -> Text {
-  pin = `"name":"VBUS","max_volts":4000,"levels":[4000],"polarities":["positive"]`
-  "\{\"pins\":[\{{pin},\"count\":{count}\}]\}"
-}
-
-fn on_vbus(count: Int, story: fn()) {
-  on_bench(() => {
-    write_file("plan.json", vbus_plan(count))
-    Peers.expected = List.filled(count, "VBUS 4000 positive")
-    story()
-  })
-}
 
 fn run_at(address: Str, command: Str) -> CommandResult {
   run_command("GUN_URL='{address}' {command}")
@@ -735,8 +680,8 @@ type Visits = List<Visit> where 2 <= it.size <= 6
 // Runs one command, and returns the site that the run belongs to afterward.
 fn pay(visit: Visit, owner: Site?) -> Site? {
   (since, saved) = (checkpoint(), read_file("out/run.json"))
-  command = match visit.errand {
-    :drive => if saved is none { "run plan.json out" } else { "resume plan.json out" }
+  command: Text = match visit.errand {
+    :drive => run_or_resume()
     :settle => "settle out passed"
     :move => "move out"
   }
@@ -869,7 +814,7 @@ const old_report = """
   """
 
 test "a run that was saved with no address still opens" {
-  scenarios.run(main, autostart: false, () => {
+  on_machine(() => {
     write_old_run(two_counted, third_pending)
     expect run_command("report out") == CommandResult { exit_code: 1, stdout: old_report }
 
@@ -927,7 +872,7 @@ test "a run follows its controller to a new address only once it's moved" {
 }
 
 test "a move needs a valid address, and gives it to a run that had none" {
-  scenarios.run(main, autostart: false, files: [("plan.json", vbus_plan(3))], () => {
+  on_machine(vbus_plan(3), () => {
     write_old_run(two_counted, third_pending)
     saved = read_file("out/run.json")
     expect run_command("move out")
@@ -1034,9 +979,7 @@ type Losses = List<Loss> where it.size <= 6
 
 test "each shot that's settled by hand shows on its row, and no other does" (losses: Losses) {
   set_time_limit(300s)
-  on_bench(() => {
-    write_file("plan.json", short_plan)
-    Peers.expected = short_planned
+  on_bench(short_plan, short_planned, () => {
     for at, loss in losses {
       does_fire = loss is :forgotten(:passed | :glitched | :reset)
       Peers.mishaps[at + 1] = Mishap { does_fire, restarts: loss is :forgotten(_) }
@@ -1044,7 +987,7 @@ test "each shot that's settled by hand shows on its row, and no other does" (los
 
     var entered = [0, 0], written_off = [0, 0]
     for _ in 0..=losses.size {
-      if start_or_resume().exit_code == 5 {
+      if run_command(run_or_resume()).exit_code == 5 {
         :forgotten(word) = losses[Peers.armings - 1] else panic("only a forgotten shot is in doubt")
         expect run_command("settle out {word.name.replace("_", "-")}").exit_code == 0
         if word is :not_fired {
@@ -1242,7 +1185,7 @@ fn write_old_pins(pins: List<Text>, rows: List<Text>) {
 }
 
 test "levels are judged in order of volts, whatever the plan's order" {
-  scenarios.run(main, autostart: false, () => {
+  on_machine(() => {
     write_old_pins(
       [
         old_pin("shell", 8000, "8000,2000,6000,4000", `"positive"`, 1),
@@ -1333,12 +1276,9 @@ const vbus_planned: List<Text> = [
 
 // The bench expects this many of VBUS's discharges, and then D+'s.
 fn on_stopping_plan(vbus_gets: Size, story: fn()) {
-  on_bench(() => {
-    write_file("plan.json", stopping_plan)
-    Peers.expected = copy vbus_planned[..vbus_gets]
-    Peers.expected.push("D+ 2000 positive")
-    story()
-  })
+  var expected = copy vbus_planned[..vbus_gets]
+  expected.push("D+ 2000 positive")
+  on_bench(stopping_plan, expected, story)
 }
 
 test "a glitch under criterion B skips nothing" {
@@ -1439,9 +1379,9 @@ test "whatever fails in a run and its resume, a failure skips just what it shoul
     write_file("plan.json", stopping.replace("[500]", "[400,500,300]").replace(":2", ":1"))
     Peers.expected = ["A 400 negative", "A 300 negative", "A 300 positive"]
     Peers.verdicts[1] = "glitched"
-    simulate(() => for _ in 0..2 { _ = start_or_resume() })
+    simulate(() => for _ in 0..2 { _ = run_command(run_or_resume()) })
 
-    run = start_or_resume()
+    run = run_command(run_or_resume())
     wait(1m)  // Any request that was held up arrives in this time.
     expect run.exit_code == 1 and Peers.fired == Peers.expected
     expect run.stdout.count("(skipped)") == 3
@@ -1459,7 +1399,7 @@ fn expect_not_given_up(pin: Str, why: Str) {
 }
 
 test "a pin of an old run is given up with no GUN_URL, and only once" {
-  scenarios.run(main, autostart: false, () => {
+  on_machine(() => {
     write_old_pins(
       [
         old_pin("VBUS", 8000, "2000,4000,6000,8000", `"positive","negative"`, 2),
@@ -1539,7 +1479,7 @@ test "giving up keeps the run's marks, and its address or its lack of one" {
 }
 
 test "any pin can be given up, even one whose name looks like an option" {
-  scenarios.run(main, autostart: false, () => {
+  on_machine(() => {
     name = each("-5V", "-VIN", "--", "-h", "CC 1", "../x", "Ω")
     write_old_pins([old_pin(name, 500, "500", `"positive"`, 1)], [])
     operand: Text = if name is "--" | "-h" { "-- {name}" } else { "'{name}'" }
@@ -1621,9 +1561,7 @@ fn with_margin(source: Str, percent: Str) -> Text {
 
 fn check_without_gun(source: Str) -> CommandResult {
   var checked = CommandResult {}
-  scenarios.run(main, autostart: false, files: [("plan.json", source.bytes)], () => {
-    checked = run_command("check plan.json")
-  })
+  on_machine(source, () => { checked = run_command("check plan.json") })
 
   checked
 }
@@ -1678,7 +1616,7 @@ test "check refuses any other margin" {
 test "a margin that takes any pin above its maximum never reaches the controller" {
   on_bench(() => {
     since = checkpoint()
-    roomy = demo_plan.utf8_lossy().replace(`"max_volts": 8000`, `"max_volts": 8800`)
+    roomy = demo_plan.replace(`"max_volts": 8000`, `"max_volts": 8800`)
     write_file("plan.json", with_margin(roomy, "10"))
     expect run_command(each("check plan.json", "run plan.json out")) == CommandResult {
       exit_code: 2,
@@ -1709,13 +1647,10 @@ const two_levels = `
   `
 
 fn on_margin_of_20(story: fn()) {
-  on_bench(() => {
-    write_file("plan.json", with_margin(two_levels, "20"))
-    Peers.expected = [
-      "VBUS 2400 positive", "VBUS 2400 negative", "VBUS 4800 positive", "VBUS 4800 negative",
-    ]
-    story()
-  })
+  expected: List<Text> = [
+    "VBUS 2400 positive", "VBUS 2400 negative", "VBUS 4800 positive", "VBUS 4800 negative",
+  ]
+  on_bench(with_margin(two_levels, "20"), expected, story)
 }
 
 fn expect_resume_refused(source: Str) {
@@ -1802,9 +1737,9 @@ test "whatever fails in a run and its resume, the margin is added once, and repo
     doubled = with_margin(short_plan, "100").replace("[500]", "[125,250]").replace(":2", ":1")
     write_file("plan.json", doubled)
     Peers.expected = ["A 250 negative", "A 250 positive", "A 500 negative", "A 500 positive"]
-    simulate(() => for _ in 0..2 { _ = start_or_resume() })
+    simulate(() => for _ in 0..2 { _ = run_command(run_or_resume()) })
 
-    run = start_or_resume()
+    run = run_command(run_or_resume())
     wait(1m)  // Any request that was held up arrives in this time.
     expect Peers.fired == Peers.expected
     expect run.exit_code == 1 and run.stdout == """
@@ -1896,7 +1831,7 @@ const run_before_margins = `
   `
 
 test "a run from before margins opens with none" {
-  scenarios.run(main, autostart: false, () => {
+  on_machine(() => {
     write_file("unit1/run.json", run_before_margins)
     expect run_command("report unit1") == CommandResult {
       exit_code: 1,
@@ -2042,7 +1977,7 @@ test "wherever folders are moved, a command changes the one that it opened and n
 }
 
 test "a folder may be named by any path to it" {
-  scenarios.run(main, autostart: false, () => {
+  on_machine(() => {
     write_file("unit1/run.json", saved_vbus(2, 1, 0))
     write_file("unit2/run.json", saved_vbus(0, 0, 1))
     expect run_command("give-up unit1/../unit2/ VBUS") == CommandResult {}
@@ -2074,7 +2009,7 @@ test "a folder may be named by any path to it" {
 }
 
 test "run.json may be a link to another file in its folder" {
-  scenarios.run(main, autostart: false, () => {
+  on_machine(() => {
     write_file("unit/kept.json", saved_vbus(0, 0, 1))
     at_shell(() => file_details.make_symlink("kept.json", "unit/run.json"))
     expect run_command("give-up unit VBUS") == CommandResult {}
@@ -2083,42 +2018,6 @@ test "run.json may be a link to another file in its folder" {
 }
 
 // ## An abort before the shot
-
-// On a real machine, a task that's waiting for a signal may wake after others that were ready
-// later. This makes it late every time. A signal that's asked for without waiting is still found at
-// once.
-type SlowToWake {}
-
-SlowToWake is Signals {
-  fn received(self, level: Int, ms: Int) -> Signals.received {
-    asked_at = Clock.monotonic()
-    answer = Signals.received(level, ms)
-
-    // A simulated answer takes 2 ms to come back, and a suspension in that time makes it stale. No
-    // program can tell that from a suspension just before its write, the limit that README.md
-    // gives.
-    if ms == 0 and Clock.monotonic() - asked_at >= 100ms { return Signals.received(level, 0) }
-
-    if ms > 0 and answer is :ok(_) { _ = tasks.sleep(500ms) }
-    answer
-  }
-
-  forward catch, open_queue, release, exit_with_signal
-}
-
-fn on_slow_waker(count: Int, story: fn()) {
-  variables: [Str] = ["GUN_URL={peer_address("gun")}"]
-  scenarios.run(
-    () => with Signals = SlowToWake {} { main() },
-    autostart: false,
-    settings: variables,
-    () => {
-      write_file("plan.json", vbus_plan(count))
-      Peers.expected = List.filled(count, "VBUS 4000 positive")
-      story()
-    },
-  )
-}
 
 fn expect_no_shot_until_resumed(process: HostProcess, exit_code: Int, since: Checkpoint) {
   expect process.wait_for_exit(10s) == exit_code
@@ -2129,7 +2028,7 @@ fn expect_no_shot_until_resumed(process: HostProcess, exit_code: Int, since: Che
 }
 
 test "an abort that comes while the shot's id is saved stops the shot" {
-  on_slow_waker(1, () => {
+  on_vbus(1, is_slow_to_wake: true, () => {
     since = checkpoint()
     process = start_command("run plan.json out")
     wait_for_arming(1)
@@ -2141,7 +2040,7 @@ test "an abort that comes while the shot's id is saved stops the shot" {
 }
 
 test "an abort that comes while the run is suspended stops the shot" {
-  on_slow_waker(1, () => {
+  on_vbus(1, is_slow_to_wake: true, () => {
     since = checkpoint()
     process = start_command("run plan.json out")
     wait_for_arming(1)
@@ -2164,7 +2063,7 @@ test "however an abort comes, the gun is neither armed nor fired after it" (
   given: Circumstances,
 ) {
   set_time_limit(300s)
-  on_slow_waker(3, () => {
+  on_vbus(3, is_slow_to_wake: true, () => {
     process = start_driving("run plan.json out --rate {given.rate}")
     if given.is_disk_slow { set_disk_fault(:slow(300ms), optional: true) }
     wait(10ms * after)
@@ -2264,11 +2163,11 @@ test "whenever an abort comes, no resume fires past a reset that wasn't heard of
   meanwhiles: Meanwhiles,
 ) {
   set_time_limit(300s)
-  on_slow_waker(3, () => {
+  on_vbus(3, is_slow_to_wake: true, () => {
     Peers.verdicts[1] = "reset"
     Peers.result_reply_ms = 300
     if is_found_by_resume { kill_while_firing() }
-    process = start_driving("{if is_found_by_resume { "resume" } else { "run" }} plan.json out")
+    process = start_driving(run_or_resume())
     wait_for(5s, () => Peers.fired.size == 1)
     if is_disk_slow { set_disk_fault(:slow(200ms), optional: true) }
     wait(35ms * after)
@@ -2522,8 +2421,7 @@ fn rows_in(printed: Str) -> List<Text> {
 // Runs or resumes the demo plan once, and then settles a shot in doubt as it really went.
 fn take_turn(interruption: Interruption?, edit by_hand: List<Int>) -> Int {
   earlier = Peers.fired.size
-  verb = if read_file("out/run.json") is none { "run" } else { "resume" }
-  process = start_driving("{verb} plan.json out")
+  process = start_driving(run_or_resume())
   if interruption is some(cut) {
     wait(100ms * cut.after)
     fired = Peers.fired.size
