@@ -12,6 +12,7 @@ import ./end_to_end/machine {
   demo_plan, on_bench, on_machine, on_short_plan, on_vbus, run_or_resume, short_plan, short_planned,
   start_driving, vbus_plan,
 }
+import ./end_to_end/saved_form { Saved, SavedPin, third_pending, two_counted }
 
 with scenarios
 with Peers = Bench {}
@@ -787,22 +788,6 @@ test "a redirect to another address isn't followed" {
   })
 }
 
-// A run of vbus_plan(3), from before runs had addresses.
-fn write_old_run(tally: Str, pending: Str) {
-  write_file("out/run.json", concat([
-    `{"progress":{"plan":{"pins":[{"name":"VBUS","max_volts":4000,"levels":[4000],`,
-    `"polarities":["positive"],"count":3,"sequence":"alternating"}]},`,
-    `"tallies":[[{"pin":"VBUS","volts":4000,"polarity":"positive"},`,
-    tally,
-    `]]},"pending":`,
-    pending,
-    "\}",
-  ]))
-}
-
-const two_counted = `{"passed":1,"glitched":1,"reset":0,"by_hand":1}`
-const third_pending = `{"shot":"s3","is_acknowledged":true}`
-
 const old_report = """
   Pin VBUS (maximum 4000 V): glitched, unfinished
    level  polarity   fired  passed  glitched  reset
@@ -815,10 +800,10 @@ const old_report = """
 
 test "a run that was saved with no address still opens" {
   on_machine(() => {
-    write_old_run(two_counted, third_pending)
+    third_pending.write()
     expect run_command("report out") == CommandResult { exit_code: 1, stdout: old_report }
 
-    write_old_run(`{"passed":3,"glitched":0,"reset":0,"by_hand":0}`, "null")
+    Saved { form: :before_criteria, rows: ["VBUS 4000 positive 3 0 0 0"] }.write()
     expect run_command("report out") == CommandResult {
       stdout: """
         Pin VBUS (maximum 4000 V): passed
@@ -832,18 +817,18 @@ test "a run that was saved with no address still opens" {
 }
 
 test "a run that was saved with no address takes that of its next shot, fired or settled" {
-  (pending, is_known, command, exit_code) = each(
-    ("null", false, "resume plan.json out", 1),
+  (saved, is_known, command, exit_code) = each(
+    (two_counted, false, "resume plan.json out", 1),
     (third_pending, true, "resume plan.json out", 1),
     (third_pending, false, "settle out passed", 0),
   )
   on_vbus(3, () => {
-    write_old_run(two_counted, pending)
+    saved.write()
 
     // A command that neither fires nor settles a shot leaves it free.
-    other = peer_address("other")
-    if pending == "null" { set_peer("other", :down) }
-    expect run_at(other, "resume plan.json out").exit_code == if pending == "null" { 4 } else { 5 }
+    (other, is_pending) = (peer_address("other"), saved.fired_shot is not none)
+    if not is_pending { set_peer("other", :down) }
+    expect run_at(other, "resume plan.json out").exit_code == if is_pending { 5 } else { 4 }
     expect run_at(other, "settle out not-fired").exit_code == 2
 
     if is_known { Peers.shots["s3"] = "passed" }
@@ -873,7 +858,7 @@ test "a run follows its controller to a new address only once it's moved" {
 
 test "a move needs a valid address, and gives it to a run that had none" {
   on_machine(vbus_plan(3), () => {
-    write_old_run(two_counted, third_pending)
+    third_pending.write()
     saved = read_file("out/run.json")
     expect run_command("move out")
       == CommandResult { exit_code: 2, stderr: "esd: GUN_URL isn't set\n" }
@@ -1149,7 +1134,7 @@ test "a resume refuses a changed field, but not a default that's written out" {
   )
   on_vbus(3, () => {
     if each(false, true) {
-      write_old_run(two_counted, "null")
+      two_counted.write()
     } else {
       Peers.verdicts[1] = "reset"
       expect run_command("run plan.json out").exit_code == 3
@@ -1165,34 +1150,16 @@ test "a resume refuses a changed field, but not a default that's written out" {
   })
 }
 
-// The next two write a run as it was saved before pins had criteria.
-fn old_pin(name: Str, max_volts: Int, levels: Str, polarities: Str, count: Int) -> Text {
-  "\{\"name\":\"{name}\",\"max_volts\":{max_volts},\"levels\":[{levels}],"
-    + "\"polarities\":[{polarities}],\"count\":{count},\"sequence\":\"alternating\"\}"
-}
-
-// A row is a setting, and then how many passed, glitched, reset and were entered by hand.
-fn write_old_pins(pins: List<Text>, rows: List<Text>) {
-  tallies = rows.map(row => {
-    [pin, volts, polarity, passed, glitched, reset, by_hand] =
-      row.words().list() else panic("a row has seven words")
-    "[\{\"pin\":\"{pin}\",\"volts\":{volts},\"polarity\":\"{polarity}\"\},"
-      + "\{\"passed\":{passed},\"glitched\":{glitched},\"reset\":{reset},\"by_hand\":{by_hand}\}]"
-  })
-
-  progress = "\"plan\":\{\"pins\":[{pins.join(",")}]\},\"tallies\":[{tallies.join(",")}]"
-  write_file("out/run.json", "\{\"progress\":\{{progress}\},\"pending\":null\}")
-}
-
 test "levels are judged in order of volts, whatever the plan's order" {
   on_machine(() => {
-    write_old_pins(
-      [
-        old_pin("shell", 8000, "8000,2000,6000,4000", `"positive"`, 1),
-        old_pin("CC1", 8000, "8000,2000", `"positive"`, 1),
-        old_pin("CC2", 8000, "8000,4000", `"positive"`, 2),
+    Saved {
+      form: :before_criteria,
+      pins: [
+        SavedPin { name: "shell", max_volts: 8000, levels: [8000, 2000, 6000, 4000], count: 1 },
+        SavedPin { name: "CC1", max_volts: 8000, levels: [8000, 2000], count: 1 },
+        SavedPin { name: "CC2", max_volts: 8000, levels: [8000, 4000], count: 2 },
       ],
-      [
+      rows: [
         "shell 8000 positive 1 0 0 0",
         "shell 2000 positive 1 0 0 0",
         "shell 6000 positive 0 0 1 0",
@@ -1202,7 +1169,7 @@ test "levels are judged in order of volts, whatever the plan's order" {
         "CC2 8000 positive 2 0 0 0",
         "CC2 4000 positive 1 0 0 0",
       ],
-    )
+    }.write()
 
     expect run_command("report out") == CommandResult {
       exit_code: 1,
@@ -1400,12 +1367,19 @@ fn expect_not_given_up(pin: Str, why: Str) {
 
 test "a pin of an old run is given up with no GUN_URL, and only once" {
   on_machine(() => {
-    write_old_pins(
-      [
-        old_pin("VBUS", 8000, "2000,4000,6000,8000", `"positive","negative"`, 2),
-        old_pin("D+", 2000, "2000", `"positive"`, 1),
+    Saved {
+      form: :before_criteria,
+      pins: [
+        SavedPin {
+          name: "VBUS",
+          max_volts: 8000,
+          levels: [2000, 4000, 6000, 8000],
+          polarities: ["positive", "negative"],
+          count: 2,
+        },
+        SavedPin { name: "D+", max_volts: 2000, levels: [2000], count: 1 },
       ],
-      [
+      rows: [
         "VBUS 2000 positive 2 0 0 0",
         "VBUS 2000 negative 2 0 0 0",
         "VBUS 4000 positive 2 0 0 0",
@@ -1413,7 +1387,7 @@ test "a pin of an old run is given up with no GUN_URL, and only once" {
         "VBUS 6000 positive 1 0 1 1",
         "VBUS 6000 negative 1 0 0 0",
       ],
-    )
+    }.write()
 
     expect run_command("give-up out VBUS") == CommandResult {}
     expect_not_given_up("VBUS", "nothing left to fire")
@@ -1441,7 +1415,7 @@ test "a pin of an old run is given up with no GUN_URL, and only once" {
         """,
     }
 
-    write_old_run(two_counted, third_pending)
+    third_pending.write()
     expect_not_given_up("VBUS", "a shot isn't counted yet")
   })
 }
@@ -1467,7 +1441,7 @@ test "a pin that's given up before it's started gets no discharge" {
 test "giving up keeps the run's marks, and its address or its lack of one" {
   on_vbus(3, () => {
     (other, is_tied) = (peer_address("other"), each(false, true))
-    write_old_run(`{"passed":1,"by_hand":1,"not_fired":2}`, "null")
+    Saved { form: :before_criteria, rows: ["VBUS 4000 positive 1 - - 1 2"] }.write()
     if is_tied { expect run_command("move out").exit_code == 0 }
     expect run_at(other, "give-up out VBUS") == CommandResult {}
     expect run_at(other, "resume plan.json out").exit_code == if is_tied { 2 } else { 1 }
@@ -1481,7 +1455,8 @@ test "giving up keeps the run's marks, and its address or its lack of one" {
 test "any pin can be given up, even one whose name looks like an option" {
   on_machine(() => {
     name = each("-5V", "-VIN", "--", "-h", "CC 1", "../x", "Ω")
-    write_old_pins([old_pin(name, 500, "500", `"positive"`, 1)], [])
+    pin = SavedPin { name, max_volts: 500, levels: [500], count: 1 }
+    Saved { form: :before_criteria, pins: [pin] }.write()
     operand: Text = if name is "--" | "-h" { "-- {name}" } else { "'{name}'" }
     expect run_command("give-up out {operand}") == CommandResult {}
     expect run_command("report out").stdout.ends_with(" Given up.\n")
@@ -1803,7 +1778,7 @@ test "a margin lasts through a move, a settled shot, a skip and a give-up" {
 
 test "a run from before margins resumes with none, and can't be given one" {
   on_vbus(3, () => {
-    write_old_run(two_counted, "null")
+    two_counted.write()
     expect_resume_refused(with_margin(vbus_plan(3).replace("[4000]", "[2000]"), "100"))
 
     write_file("plan.json", with_margin(vbus_plan(3), "0"))
@@ -1813,26 +1788,30 @@ test "a run from before margins resumes with none, and can't be given one" {
   })
 }
 
-// A run as it was saved before plans had a margin.
-const run_before_margins = `
-  {"progress":{"plan":{"pins":[
-    {"name":"VBUS","max_volts":8000,"levels":[2000,4000],"polarities":["positive","negative"],
-     "count":1,"sequence":"alternating","criterion":"B","stop_on_failure":true},
-    {"name":"D+","max_volts":4000,"levels":[2000],"polarities":["positive"],
-     "count":1,"sequence":"alternating","criterion":"A","stop_on_failure":false}]},
-   "tallies":[
-    [{"pin":"VBUS","volts":2000,"polarity":"positive"},
-     {"passed":0,"glitched":1,"reset":0,"by_hand":0,"not_fired":0}],
-    [{"pin":"VBUS","volts":2000,"polarity":"negative"},
-     {"passed":1,"glitched":0,"reset":0,"by_hand":0,"not_fired":0}],
-    [{"pin":"VBUS","volts":4000,"polarity":"positive"},
-     {"passed":0,"glitched":0,"reset":1,"by_hand":0,"not_fired":0}]],
-   "given_up":["D+"]},"address":null}
-  `
-
 test "a run from before margins opens with none" {
   on_machine(() => {
-    write_file("unit1/run.json", run_before_margins)
+    Saved {
+      form: :before_margins,
+      pins: [
+        SavedPin {
+          name: "VBUS",
+          max_volts: 8000,
+          levels: [2000, 4000],
+          polarities: ["positive", "negative"],
+          count: 1,
+          criterion: "B",
+          stop_on_failure: true,
+        },
+        SavedPin { name: "D+", max_volts: 4000, levels: [2000], count: 1 },
+      ],
+      rows: [
+        "VBUS 2000 positive 0 1 0 0 0",
+        "VBUS 2000 negative 1 0 0 0 0",
+        "VBUS 4000 positive 0 0 1 0 0",
+      ],
+      given_up: ["D+"],
+    }.write("unit1")
+
     expect run_command("report unit1") == CommandResult {
       exit_code: 1,
       stdout: """
@@ -1856,15 +1835,14 @@ test "a run from before margins opens with none" {
 
 // ## A run's own folder
 
-// A run of vbus_plan(3), with these counts.
-fn saved_vbus(passed: Int, glitched: Int, reset: Int) -> Text {
-  `{"progress":{"plan":{"pins":[{"name":"VBUS","max_volts":4000,"levels":[4000],`
-    + `"polarities":["positive"],"count":3,"sequence":"alternating","criterion":"A",`
-    + `"stop_on_failure":false}],"margin_percent":0},`
-    + `"tallies":[[{"pin":"VBUS","volts":4000,"polarity":"positive"},`
-    + "\{\"passed\":{passed},\"glitched\":{glitched},\"reset\":{reset},"
-    + `"by_hand":0,"not_fired":0}]],"given_up":[]},"address":"http://bench.example:8077"}`
+// Other devices' runs of vbus_plan(3).
+const glitched_run = Saved {
+  form: :with_margins,
+  rows: ["VBUS 4000 positive 2 1 0 0 0"],
+  address: "http://bench.example:8077",
 }
+
+const reset_run = Saved { ..glitched_run, rows: ["VBUS 4000 positive 0 0 1 0 0"] }
 
 // What an engineer does to folders, from another shell.
 fn at_shell(action: fn() fails io.Error) {
@@ -1885,14 +1863,14 @@ fn vbus_row(folder: Str) -> Text { run_command("report {folder}").stdout.lines()
 
 test "a run keeps to its folder when its link is pointed at another" {
   on_vbus(3, () => {
-    write_file("unit1/run.json", saved_vbus(2, 1, 0))
+    glitched_run.write("unit1")
     point_current_at("unit2")
     process = start_command("run plan.json current")
     wait_for_arming(2)
     point_current_at("unit1")
     expect process.wait_for_exit(1m) == 0 and Peers.fired.size == 3
 
-    expect read_file("unit1/run.json") == saved_vbus(2, 1, 0)
+    expect read_file("unit1/run.json") == glitched_run.json()
     expect run_command("report unit1").stdout
       .ends_with("Criterion A: failed at 4000 V. Withstood no level.\n")
     expect vbus_row("unit2") == "4000 V  positive  3 of 3       3         0      0"
@@ -1920,10 +1898,10 @@ test "a run whose folder is deleted can't be saved, even if another takes its na
     process = start_command("run plan.json unit")
     wait_for_arming(2)
     at_shell(() => io.remove_tree("unit"))
-    write_file("unit/run.json", saved_vbus(2, 1, 0))
+    glitched_run.write("unit")
     expect process.wait_for_exit(1m) == 4 and process.stderr().contains("the run can't be saved")
     expect Peers.fired.size == 1 and Peers.armed is none
-    expect read_file("unit/run.json") == saved_vbus(2, 1, 0)
+    expect read_file("unit/run.json") == glitched_run.json()
   })
 }
 
@@ -1943,7 +1921,7 @@ test "wherever folders are moved, a command changes the one that it opened and n
 ) {
   set_time_limit(300s)
   on_vbus(3, () => {
-    write_file("b/run.json", saved_vbus(2, 1, 0))
+    glitched_run.write("b")
     point_current_at("a")
     if job is not :run {
       Peers.mishaps[1] = Mishap { does_fire: true, restarts: job is :settle }
@@ -1971,15 +1949,15 @@ test "wherever folders are moved, a command changes the one that it opened and n
     }
 
     expect process.wait_for_exit(1m) == if job is :resume { 1 } else { 0 }
-    expect read_file("{other}/run.json") == saved_vbus(2, 1, 0)
+    expect read_file("{other}/run.json") == glitched_run.json()
     expect vbus_row(own).contains(job.leaves)
   })
 }
 
 test "a folder may be named by any path to it" {
   on_machine(() => {
-    write_file("unit1/run.json", saved_vbus(2, 1, 0))
-    write_file("unit2/run.json", saved_vbus(0, 0, 1))
+    glitched_run.write("unit1")
+    reset_run.write("unit2")
     expect run_command("give-up unit1/../unit2/ VBUS") == CommandResult {}
     expect run_command("report unit2") == CommandResult {
       exit_code: 1,
@@ -2010,7 +1988,7 @@ test "a folder may be named by any path to it" {
 
 test "run.json may be a link to another file in its folder" {
   on_machine(() => {
-    write_file("unit/kept.json", saved_vbus(0, 0, 1))
+    write_file("unit/kept.json", reset_run.json())
     at_shell(() => file_details.make_symlink("kept.json", "unit/run.json"))
     expect run_command("give-up unit VBUS") == CommandResult {}
     expect read_file("unit/kept.json")?.contains(`"given_up":["VBUS"]`) == true
