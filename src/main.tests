@@ -1,13 +1,13 @@
 // These tests run the real main on a simulated machine, against the fake in bench.tests.
 import file_details
 import tasks
-import unix
 import server/scenarios {
   Behavior, Checkpoint, CommandResult, FakeResponse, HostProcess, PeerResponse, Peers,
   set_disk_fault, set_peer_behavior, start_command, wait, wait_for, move_clock, read_file,
   checkpoint, peer_address, main_host, power_loss, run_command, set_peer, write_file,
 }
 import ./bench { Bench, Mishap, planned, refusal, retry_after }
+import ./end_to_end/drawn { LowRate, Signal, Tenths }
 import ./end_to_end/machine {
   demo_plan, on_bench, on_machine, on_short_plan, on_vbus, run_or_resume, short_plan, short_planned,
   start_driving, vbus_plan,
@@ -593,7 +593,6 @@ test "two different runs on one gun still keep the gap, and count their own shot
   })
 }
 
-type LowRate = Int where 1 <= it <= 4
 data Turn { is_settle: Bool, cut: (Tenths, Signal)? }
 type Turns = List<Turn> where 2 <= it.size <= 6
 
@@ -1906,7 +1905,8 @@ test "a run whose folder is deleted can't be saved, even if another takes its na
 }
 
 type Shuffle = relink | swap | unlink
-type Shuffles = List<(Tenths, Shuffle)> where 1 <= it.size <= 3
+type Fortieths = Int where 1 <= it <= 40  // of a second
+type Shuffles = List<(Fortieths, Shuffle)> where 1 <= it.size <= 3
 
 // A command that takes a while to change a run, and what it leaves on the report's row.
 table Job | command: Str               | leaves: Str {
@@ -1931,8 +1931,8 @@ test "wherever folders are moved, a command changes the one that it opened and n
 
     process = start_command(job.command)
     var own = "a", other = "b"
-    for (tenths, shuffle) in shuffles {
-      wait(25ms * tenths)
+    for (fortieths, shuffle) in shuffles {
+      wait(25ms * fortieths)
       match shuffle {
         :relink => if other == "a" { point_current_at("a") } else { point_current_at("b") }
         :swap => {
@@ -2133,9 +2133,13 @@ fn pass_the_time(meanwhile: Meanwhile) {
   }
 }
 
+// These steps take an abort from the discharge, through its result and its saves, to the run's end.
+const abort_step = 35ms
+type AbortSteps = Int where 1 <= it <= 40
+
 // Nothing that a command prints after its abort is taken to have been heard.
 test "whenever an abort comes, no resume fires past a reset that wasn't heard of" (
-  after: Tenths,
+  after: AbortSteps,
   is_disk_slow: Bool,
   is_found_by_resume: Bool,
   meanwhiles: Meanwhiles,
@@ -2148,7 +2152,7 @@ test "whenever an abort comes, no resume fires past a reset that wasn't heard of
     process = start_driving(run_or_resume())
     wait_for(5s, () => Peers.fired.size == 1)
     if is_disk_slow { set_disk_fault(:slow(200ms), optional: true) }
-    wait(35ms * after)
+    wait(abort_step * after)
 
     was_heard = process.stderr().contains("discharge 1: reset")
     was_counted = read_file("out/run.json")?.contains(`"reset":1`) == true
@@ -2336,14 +2340,6 @@ type Fault = glitched | reset
 type Discharge = Int where 1 <= it <= 12
 type Faults = List<(Discharge, Fault)> where it.size <= 4
 
-table Signal | kind: unix.SignalKind {
-  int        | :int
-  term       | :term
-  hup        | :hup
-  kill       | :kill
-}
-
-type Tenths = Int where 1 <= it <= 40  // of a second
 data Interruption { after: Tenths, signal: Signal, restarts_controller: Bool }
 type Interruptions = List<Interruption> where it.size <= 4
 
