@@ -42,6 +42,10 @@ pub fn retry_after(seconds: Int, status: Int = 429) -> FakeResponse {
   FakeResponse { status, headers: [("retry-after", "{seconds}")] }
 }
 
+pub fn busy(status: Int, seconds: Int) -> FakeResponse {
+  FakeResponse { ..retry_after(seconds, status), body: refusal("cooling down").body }
+}
+
 fn setting_in(request: PeerRequest) -> Text {
   "{request.text_at("pin")} {request.int_at("volts")} {request.text_at("polarity")}"
 }

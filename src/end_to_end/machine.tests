@@ -1,11 +1,12 @@
 // Runs the real main on a simulated machine, for the tests in this folder. Each of their files
 // provides a Bench, which plays the gun's controller.
-import server/scenarios {
-  CommandResult, HostProcess, Peers, peer_address, read_file, run_command, start_command, wait,
-}
 import sockets { Signals }
 import tasks
-import ../bench { Bench, planned }
+import server/scenarios {
+  FakeResponse, HostProcess, Peers, checkpoint, peer_address, read_file, run_command, start_command,
+  wait, wait_for,
+}
+import ../bench { Bench, Mishap, planned }
 import ../main
 
 with scenarios
@@ -100,5 +101,29 @@ pub fn run_or_resume() -> Text {
 pub fn start_driving(command: Str) -> HostProcess {
   process = start_command(command)
   wait(1s)
+  process
+}
+
+// Kills a run once the gun has fired, before the controller's reply to that arrives.
+pub fn kill_while_firing() {
+  Peers.fire_reply_ms = 500
+  process = start_command("run plan.json out")
+  wait_for(5s, () => Peers.fired.size == 1)
+  process.signal(:kill)
+  expect process.wait_for_exit(1s) == 137
+}
+
+pub fn wait_for_arming(number: Int) { wait_for(10s, () => Peers.armings == number) }
+
+pub fn vbus_row(folder: Str) -> Text { run_command("report {folder}").stdout.lines()[2] }
+
+// Returns once the gun has been disarmed, which has to be within a second of the fire command.
+pub fn start_on_busy_gun(reply: FakeResponse) -> HostProcess {
+  Peers.mishaps[1] = Mishap { reply }
+  since = checkpoint()
+  process = start_command("run plan.json out")
+  wait_for(5s, () => since.outgoing_calls("POST /shots").size == 1)
+  wait(600ms)  // The wait above looks every 400 ms.
+  expect Peers.armed is none
   process
 }
