@@ -8,5 +8,6 @@ pub table Signal | kind: unix.SignalKind {
   kill           | :kill
 }
 
-pub type Tenths = Int where 1 <= it <= 40  // of a second
-pub type LowRate = Int where 1 <= it <= 4  // requests a second
+pub type Tenths = Int where 1 <= it <= 40      // of a second
+pub type LowRate = Int where 1 <= it <= 4      // requests a second
+pub type Flakiness = Int where 10 <= it <= 60  // percent of requests
