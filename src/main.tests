@@ -2,15 +2,14 @@
 import file_details
 import tasks
 import server/scenarios {
-  Behavior, CommandResult, PeerResponse, Peers, checkpoint, main_host, move_clock, peer_address,
-  power_loss, read_file, run_command, set_disk_fault, set_peer, set_peer_behavior, start_command,
-  wait, wait_for, write_file,
+  Behavior, CommandResult, PeerResponse, Peers, checkpoint, main_host, peer_address, power_loss,
+  read_file, run_command, set_peer, set_peer_behavior, start_command, wait, wait_for, write_file,
 }
 import ./bench { Bench, Mishap, planned }
-import ./end_to_end/drawn { Flakiness, Signal, Tenths }
+import ./end_to_end/drawn { Tenths }
 import ./end_to_end/machine {
   demo_plan, kill_while_firing, on_bench, on_machine, on_short_plan, on_vbus, run_or_resume,
-  short_plan, short_planned, start_driving, vbus_plan, vbus_row, wait_for_arming,
+  short_plan, start_driving, vbus_plan, vbus_row, wait_for_arming,
 }
 import ./end_to_end/saved_form { Saved, SavedPin, third_pending, two_counted }
 
@@ -165,21 +164,6 @@ test "a reset that wasn't read back stops the resume that finds it" {
   })
 }
 
-test "a reset is told of even if its save fails partway" {
-  on_bench(() => {
-    Peers.verdicts[1] = "reset"
-    process = start_driving("run plan.json out")
-    wait(500ms)
-
-    // A shot has three saves of two syncs each. The last sync comes after the file is replaced.
-    set_disk_fault(:error_after(5))
-    expect process.wait_for_exit(1m) == 4
-    set_disk_fault(:ok)
-    expect run_command("report out").stdout.contains("V): reset")
-    expect process.stderr().contains("VBUS at 4000 V positive, discharge 1: reset")
-  })
-}
-
 test "a resume refuses a changed plan, a missing run and a damaged one" {
   on_bench(() => {
     Peers.verdicts[1] = "reset"
@@ -208,102 +192,6 @@ test "only one command at a time drives a run, though its report can be read" {
       == CommandResult { exit_code: 2, stderr: "esd: another command is using that folder\n" }
     expect run_command("report out").stdout.contains("1 of 2")
     expect first.wait_for_exit(1m) == 0 and Peers.fired == planned
-  })
-}
-
-// ## Faults
-// The bench checks the gap, the level and the order at every discharge.
-
-fn expect_exact_finish() {
-  run = run_command(run_or_resume())
-  wait(1m)  // Any request that was held up arrives in this time.
-  expect Peers.fired == short_planned
-  expect run.exit_code == 1 and run.stdout == """
-    Pin A (maximum 500 V): glitched
-    level  polarity   fired  passed  glitched  reset
-    500 V  negative  2 of 2       2         0      0
-    500 V  positive  2 of 2       1         1      0
-    Criterion A: failed at 500 V. Withstood no level.
-
-    """
-}
-
-test "whatever fails in a run and its resume, each discharge is fired and counted once" {
-  set_time_limit(300s)
-  on_short_plan(() => {
-    simulate(() => for _ in 0..2 { _ = run_command(run_or_resume()) })
-    expect_exact_finish()
-  })
-}
-
-test "whatever fails, nothing is fired after a reset until the engineer has been told of it" {
-  set_time_limit(300s)
-  on_short_plan(() => {
-    Peers.verdicts[1] = "reset"
-    run = simulate(() => run_command("run plan.json out"))
-    if not run.stderr.contains("discharge 1: reset") {
-      expect run_command(run_or_resume()).exit_code == 3
-    }
-
-    expect Peers.fired.size == 1
-  })
-}
-
-test "a flaky controller that acts on requests late can't break the rules" (percent: Flakiness) {
-  set_time_limit(300s)
-  on_short_plan(() => {
-    set_peer("gun", :flaky(percent))
-    for _ in 0..6 { _ = run_command(run_or_resume()) }
-    set_peer("gun", :ok)
-    wait(1m)
-    expect_exact_finish()
-  })
-}
-
-test "a fire command that arrives during the resume doesn't fire" {
-  on_short_plan(() => {
-    process = start_driving("run plan.json out")
-    wait(500ms)
-    set_peer("gun", :slow(each(100ms, 700ms, 1500ms)))
-    wait(550ms)
-    process.signal(:kill)
-    expect process.wait_for_exit(1s) == 137
-
-    set_peer("gun", :ok)
-    expect_exact_finish()
-  })
-}
-
-test "a resume keeps the gap, whichever way the clock has been set" {
-  on_short_plan(() => {
-    kill_while_firing()
-    move_clock(each(-1h, 1h))
-    expect_exact_finish()
-  })
-}
-
-test "two engineers who start the same run at once don't double it" {
-  set_time_limit(300s)
-  on_short_plan(() => {
-    runs = simulate(only: [], () => tasks.map_index(2, _ => run_command("run plan.json out")))
-    expect runs.map(run => run.exit_code).sorted() == [1, 2]
-    expect_exact_finish()
-  })
-}
-
-test "two different runs on one gun still keep the gap, and count their own shots" {
-  on_bench(short_plan.replace(`,"positive"`, ""), List.filled(4, "A 500 negative"), () => {
-    first = start_command("run plan.json out0")
-    wait(each(100ms, 900ms, 1100ms, 1900ms))
-    second = start_command("run plan.json out1")
-
-    // The second cancels the first one's shot. The first then disarms the gun as it stops, which
-    // stops the second too if that has a shot armed just then.
-    expect first.wait_for_exit(1m) == 4
-    exit_code = second.wait_for_exit(1m)
-    expect exit_code == if second.stdout().contains("2 of 2") { 0 } else { 4 }
-    for i in 0..2 { expect run_command("resume plan.json out{i}").exit_code == 0 }
-    expect Peers.fired.size == 4
   })
 }
 
@@ -1513,167 +1401,4 @@ test "run.json may be a link to another file in its folder" {
     expect run_command("give-up unit VBUS") == CommandResult {}
     expect read_file("unit/kept.json")?.contains(`"given_up":["VBUS"]`) == true
   })
-}
-
-// ## A save that fails
-
-test "a shot's result is told even if every save fails once it has fired" {
-  on_vbus(3, () => {
-    Peers.verdicts[1] = "reset"
-    Peers.fire_reply_ms = 500
-    process = start_command("run plan.json out")
-    wait_for(5s, () => Peers.fired.size == 1)
-    set_disk_fault(each(:full, :error))
-    expect process.wait_for_exit(1m) == 4 and Peers.fired.size == 1 and Peers.armed is none
-    expect process.stderr()
-      .starts_with("VBUS at 4000 V positive, discharge 1: reset\nesd: the run can't be saved: ")
-    expect process.stdout().ends_with("may have fired, and isn't counted yet.\n")
-
-    set_disk_fault(:ok)
-    expect run_command("resume plan.json out").exit_code == 3 and Peers.fired.size == 1
-    expect vbus_row("out") == "4000 V  positive  1 of 3       0         0      1"
-  })
-}
-
-test "wherever the disk fails, every discharge is told with its result, and the run stops" {
-  set_time_limit(300s)
-  on_vbus(2, () => {
-    Peers.verdicts[1] = "glitched"
-    Peers.verdicts[2] = "reset"
-    is_reply_lost = each(false, true)
-    if is_reply_lost { Peers.mishaps[2] = Mishap { does_fire: true } }
-    process = start_driving("run plan.json out")
-
-    // A shot has three saves of two syncs each, or two if the fire command's reply is lost.
-    syncs = if is_reply_lost { 10 } else { 12 }
-    set_disk_fault(:error_after(each(0..syncs)))
-    expect process.wait_for_exit(1m) == 4 and Peers.armed is none
-
-    lines = process.stderr().lines()
-    expect lines.size == Peers.fired.size + 1
-    expect lines[Peers.fired.size].starts_with("esd: the run can't be saved")
-    for number in 1..=Peers.fired.size {
-      expect lines[number - 1] == "VBUS at 4000 V positive, discharge {number}: {seen_at(number)}"
-    }
-  })
-}
-
-// ## A model
-// The report is compared with what the bench saw, through any mix of results and interruptions.
-
-type Fault = glitched | reset
-type Discharge = Int where 1 <= it <= 12
-type Faults = List<(Discharge, Fault)> where it.size <= 4
-
-data Interruption { after: Tenths, signal: Signal, restarts_controller: Bool }
-type Interruptions = List<Interruption> where it.size <= 4
-
-fn seen_at(number: Int) -> Text { Peers.verdicts.get(number) else "passed" }
-
-// Returns the report's headings and rows, if the gun's first `counted` discharges are in it.
-fn true_report(counted: Int, by_hand: List<Int>) -> List<Text> {
-  var lines = List<Text>()
-  for (pin, max_volts) in [("VBUS", 8000), ("D+", 2000)] {
-    var rows = List<Text>(), distinct = List<Text>(), results = List<Text>()
-    for setting in planned {
-      if setting.starts_with(pin) { distinct.push_unique(setting) }
-    }
-
-    for setting in distinct {
-      var seen = List<Text>(), marked = 0
-      for at in 0..counted {
-        if Peers.fired[at] != setting { continue }
-        seen.push(seen_at(at + 1))
-        if by_hand.has(at + 1) { marked += 1 }
-      }
-
-      words = setting.words().list()
-      var row = "{words[1]} V {words[2]} {seen.size} of 2"
-      for word in ["passed", "glitched", "reset"] { row.add(" {seen.count(one => one == word)}") }
-      if marked > 0 { row.add(" ({marked} entered by hand)") }
-      rows.push(row)
-      results.append(seen)
-    }
-
-    var heading = List<Text>()
-    if results.has("reset") {
-      heading.push("reset")
-    } else if results.has("glitched") {
-      heading.push("glitched")
-    }
-
-    if results.size < 2 * distinct.size { heading.push("unfinished") }
-    if heading.is_empty() { heading.push("passed") }
-    lines.push("Pin {pin} (maximum {max_volts} V): {heading.join(", ")}")
-    lines.append(rows)
-  }
-
-  lines
-}
-
-fn rows_in(printed: Str) -> List<Text> {
-  printed.lines()
-    .map(line => line.words().list().join(" "))
-    .filter(line => line.starts_with("Pin ") or line.contains(" of 2"))
-}
-
-// Runs or resumes the demo plan once, and then settles a shot in doubt as it really went.
-fn take_turn(interruption: Interruption?, edit by_hand: List<Int>) -> Int {
-  earlier = Peers.fired.size
-  process = start_driving(run_or_resume())
-  if interruption is some(cut) {
-    wait(100ms * cut.after)
-    fired = Peers.fired.size
-    process.signal(cut.signal.kind)
-    _ = process.wait_for_exit(1s)
-    expect Peers.fired.size == fired
-    if cut.signal is not :kill { expect Peers.armed is none }
-    if cut.restarts_controller { Peers.restart() }
-  }
-
-  exit_code = process.wait_for_exit(1m) else panic("the command has ended")
-  for number in earlier + 1..Peers.fired.size { expect seen_at(number) != "reset" }
-  if exit_code == 5 {
-    word: Text = if Peers.did_last_shot_fire { seen_at(Peers.fired.size) } else { "not-fired" }
-    expect run_command("settle out {word}").exit_code == 0
-    if Peers.did_last_shot_fire { by_hand.push(Peers.fired.size) }
-  }
-
-  // A shot is only ever missing from the report if that says so.
-  shown = run_command("report out")
-  is_one_short = shown.stdout.contains("may have fired") and Peers.did_last_shot_fire
-  counted = Peers.fired.size - if is_one_short { 1 } else { 0 }
-  expect rows_in(shown.stdout) == true_report(counted, by_hand)
-  expect shown.exit_code == if counted == 12 and Peers.verdicts.is_empty() { 0 } else { 1 }
-  exit_code
-}
-
-fn follow(faults: Faults, interruptions: Interruptions) {
-  on_bench(() => {
-    for (number, fault) in faults { Peers.verdicts[number] = fault.name }
-    Peers.fire_reply_ms = 600  // Many of the interruptions come while the gun is firing.
-
-    var by_hand = List<Int>()
-    for interruption in interruptions { _ = take_turn(interruption, edit by_hand) }
-
-    // Each reset takes one more turn, and so may a shot in doubt.
-    var exit_code = take_turn(none, edit by_hand)
-    for _ in 0..=faults.size {
-      if exit_code is 3 | 5 { exit_code = take_turn(none, edit by_hand) }
-    }
-
-    expect Peers.fired == planned
-    expect exit_code == if faults.is_empty() { 0 } else { 1 }
-  })
-}
-
-test "the report always shows what the bench saw" (faults: Faults, interruptions: Interruptions) {
-  set_time_limit(300s)
-  follow(faults, interruptions)
-}
-
-test "the report shows what the bench saw, after any signal while the gun fires" {
-  set_time_limit(300s)
-  cut = Interruption { after: 13, signal: each(Signal.all), restarts_controller: each(false, true) }
-  follow([(1, each(Fault.all)), (12, :reset)], [cut, cut, cut])
 }

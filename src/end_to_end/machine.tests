@@ -127,3 +127,5 @@ pub fn start_on_busy_gun(reply: FakeResponse) -> HostProcess {
   expect Peers.armed is none
   process
 }
+
+pub fn seen_at(number: Int) -> Text { Peers.verdicts.get(number) else "passed" }
