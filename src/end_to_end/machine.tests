@@ -3,8 +3,8 @@
 import sockets { Signals }
 import tasks
 import server/scenarios {
-  FakeResponse, HostProcess, Peers, checkpoint, peer_address, read_file, run_command, start_command,
-  wait, wait_for,
+  CommandResult, FakeResponse, HostProcess, Peers, checkpoint, peer_address, read_file, run_command,
+  start_command, wait, wait_for,
 }
 import ../bench { Bench, Mishap, planned }
 import ../main
@@ -129,3 +129,7 @@ pub fn start_on_busy_gun(reply: FakeResponse) -> HostProcess {
 }
 
 pub fn seen_at(number: Int) -> Text { Peers.verdicts.get(number) else "passed" }
+
+pub fn run_at(address: Str, command: Str) -> CommandResult {
+  run_command("GUN_URL='{address}' {command}")
+}
