@@ -133,3 +133,9 @@ pub fn seen_at(number: Int) -> Text { Peers.verdicts.get(number) else "passed" }
 pub fn run_at(address: Str, command: Str) -> CommandResult {
   run_command("GUN_URL='{address}' {command}")
 }
+
+// Adds fields to the plan's first pin.
+pub fn with_fields(source: Str, fields: Str) -> Text {
+  (before, some(after)) = source.cut_text(`"max_volts"`) else panic("the plan has a pin")
+  "{before}{fields},\"max_volts\"{after}"
+}
