@@ -12,6 +12,7 @@ pub data SavedPin {
   levels: List<Int>,
   polarities: List<Text> = ["positive"],
   count: Int,
+  sequence: Text = "alternating",
   criterion: Text = "A",
   stop_on_failure: Bool = false,
 }
@@ -46,7 +47,7 @@ fn pin_json(pin: SavedPin, form: Form) -> Text {
     field("levels", array(pin.levels.map(volts => "{volts}"))),
     field("polarities", array(pin.polarities.map(polarity => quoted(polarity)))),
     field("count", "{pin.count}"),
-    field("sequence", quoted("alternating")),
+    field("sequence", quoted(pin.sequence)),
   ]
   if form is not :before_criteria {
     fields.push(field("criterion", quoted(pin.criterion)))
