@@ -14,7 +14,7 @@ import ./abort { Abort }
 import ./gun { Gun }
 import ./interlock { Interlock }
 import ./plan { Plan }
-import ./progress { Verdict, has_glitched }
+import ./progress { Setting, Verdict, has_glitched }
 import ./report { meets_criteria }
 import ./runner { Stop }
 import ./saved_run { Run }
@@ -42,6 +42,7 @@ claim never uses Run.set_unheard_reset except [runner.count_reset, tell_of_unhea
 claim never uses progress.Progress.give_up except [saved_run.give_up]
 claim never uses saved_run.give_up except [give_up_pin]
 
+// Only these change what's saved, and their own claims say how.
 claim never uses files except [
   files.read,
   saved_run.create,
@@ -131,7 +132,9 @@ table Exit     | code: u8 {
 // A command that couldn't start, so nothing was fired.
 data CannotStart { message: Text }
 
-fn say(message: Str) { Log.line("esd: {system.unquoted_line(message)}") }
+fn message_line(message: Str) -> LogLine { "esd: {system.unquoted_line(message)}" }
+
+fn say(message: Str) { Log.line(message_line(message)) }
 
 fn read_plan(file: cli.File) -> Plan {
   source = io.read(file.path())
@@ -187,11 +190,7 @@ fn settle_shot(folder: cli.File, observed: Observed, limits: Limits) -> Exit {
   var run = saved_run.open(folder.path(), address)
   gun.wait_out_last_command()
   with Gun = controller {
-    runner.settle_by_hand(edit run, observed.verdict) catch Stop(stop) {
-      (exit, message) = explain(stop)
-      say(message)
-      return exit
-    }
+    runner.settle_by_hand(edit run, observed.verdict) catch Stop(stop) { return tell(stop) }
   }
 
   :ok
@@ -230,6 +229,10 @@ fn show_report(folder: cli.File) -> Exit {
 
   state = saved_run.load(folder.path())
   print_report(state)
+  exit_for_verdict(state)
+}
+
+fn exit_for_verdict(state: saved_run.State) -> Exit {
   if report.all_met(state.progress) { :ok } else { :not_passed }
 }
 
@@ -264,18 +267,19 @@ fn drive(edit run: Run) -> Exit {
 
   gun.wait_out_last_command()
   var refusal: Text? = none
-  (ending, why_stopped) = fire_the_rest(edit run, edit refusal)
+  stop = fire_the_rest(edit run, edit refusal)
   doubt = try_to_disarm()
 
   // The refusal may itself be why the run stopped, and is only told once.
-  if refusal is some(said) and not (why_stopped else "").starts_with(said) { say(said) }
-  var exit = ending
-  if why_stopped is some(message) {
-    if run.state.unheard_reset is none or abort.has_come() {
-      say(message)
-    } else {
-      exit = tell_of_unheard_reset(edit run, message)
-    }
+  if refusal is some(reason) and stop is not some(:refused_to_fire(_)) {
+    say(runner.describe_refusal(reason))
+  }
+
+  exit = match stop {
+    none => exit_for_verdict(run.state)
+    some(:unheard_reset(setting)) if not abort.has_come() =>
+      tell_of_unheard_reset(edit run, setting)
+    some(reason) => tell(reason)
   }
 
   if doubt is some(reason) { say("the gun may still be armed, since {reason}") }
@@ -284,21 +288,17 @@ fn drive(edit run: Run) -> Exit {
 }
 
 // Once the engineer has heard this, the next resume may go on.
-fn tell_of_unheard_reset(edit run: Run, message: Str) -> Exit {
+fn tell_of_unheard_reset(edit run: Run, setting: Setting) -> Exit {
   claim before Run.set_unheard_reset(_, _) { last abort.has_come() returned false }
 
   // Unlike `say`, this shows whether the message was written.
-  if Stderr.write("esd: {message}\n") is not :done or abort.has_come() { return :device_reset }
+  (exit, message) = explain(:unheard_reset(setting))
+  if Stderr.write("{message_line(message)}\n") is not :done or abort.has_come() { return exit }
 
-  as_cleanup(() => run.set_unheard_reset(none)) catch e {
-    say(cannot_save(e))
-    return :stopped
-  }
+  as_cleanup(() => run.set_unheard_reset(none)) catch e { return tell(:unsaved("{e}")) }
 
-  :device_reset
+  exit
 }
-
-fn cannot_save(e: io.Error) -> Text { "the run can't be saved: {e}. Resume it when that's fixed" }
 
 // Since each arming, the gun has fired or been asked to disarm.
 spec fn leaves_no_shot_armed() -> Bool {
@@ -311,27 +311,35 @@ fn try_to_disarm() -> Str? {
   if Gun.may_arm_late() { "a request to arm it went unanswered and may arrive late" } else { none }
 }
 
-// If the run stops before its end, this also returns what to tell the engineer.
-fn fire_the_rest(edit run: Run, edit refusal: Text?) -> (Exit, Text?) {
+// If the run stops before its end, returns why.
+fn fire_the_rest(edit run: Run, edit refusal: Text?) -> Stop? {
   runner.carry_on(edit run, edit refusal) catch failure {
-    (exit, message) = match failure {
-      Stop(:device_reset(setting)) => explain(:device_reset(setting))
-      _ if tasks.is_canceled() => explain(:interrupted)  // An abort makes calls and saves fail.
-      Stop(stop) => explain(stop)
-      io.Error(e) => (Exit.stopped, cannot_save(e))
+    return match failure {
+      Stop(stop) if stop is :device_reset(_) | :unheard_reset(_) => stop
+      _ if tasks.is_canceled() => Stop.interrupted  // An abort makes calls and saves fail.
+      Stop(stop) => stop
+      io.Error(e) => Stop.unsaved("{e}")
     }
-
-    return (exit, message)
   }
 
-  (if report.all_met(run.state.progress) { :ok } else { :not_passed }, none)
+  none
+}
+
+fn tell(stop: Stop) -> Exit {
+  (exit, message) = explain(stop)
+  say(message)
+  exit
 }
 
 fn explain(stop: Stop) -> (Exit, Text) {
   match stop {
-    :device_reset(setting) =>
+    :device_reset(setting) | :unheard_reset(setting) =>
       (:device_reset, "the device reset on {setting}. Resume when it's ready")
+    :refused_to_fire(reason) =>
+      (:stopped, "{runner.describe_refusal(reason)}. Resume when that's fixed")
     :controller(problem) => (:stopped, "{problem}. Resume when that's fixed")
+    :unsaved(problem) =>
+      (:stopped, "the run can't be saved: {problem}. Resume it when that's fixed")
     :interrupted => (:stopped, "aborted. The run can be resumed")
     :in_doubt(setting) => (
       :in_doubt,

@@ -17,15 +17,18 @@ const max_misfires = 3  // in a row, before the run stops
 // Why a run stopped before its end.
 pub type Stop =
   | device_reset(Setting)
+  | unheard_reset(Setting)  // An earlier command counted it after an abort.
+  | refused_to_fire(reason: Text)
   | controller(problem: Text)
   | in_doubt(Setting)  // The controller can't say what became of the pending shot.
+  | unsaved(problem: Text)
   | interrupted
 
 shared port Pace = rate_limit.Limiter
 
 // Settles any shot that an earlier process left pending, and fires the discharges that are left.
-// If it stops on a shot that the controller refused to fire, `refusal` says so. The caller prints
-// that once it has disarmed the gun.
+// If it stops on a shot that the controller refused to fire, `refusal` has the controller's reason,
+// whether or not that's why it stopped. The caller prints that once it has disarmed the gun.
 pub fn carry_on(edit run: Run, edit refusal: Text?) fails Stop | io.Error {
   // The gun is never set or armed above a pin's maximum.
   claim before Gun.set_level(setting) { is_safe((old run).state.progress.plan, setting) }
@@ -40,7 +43,7 @@ pub fn carry_on(edit run: Run, edit refusal: Text?) fails Stop | io.Error {
 
   // A reset that's waiting to be told of stops it, with nothing fired and nothing changed.
   claim if (old run).state.unheard_reset is some(setting) {
-    fails Stop(:device_reset(named))
+    fails Stop(:unheard_reset(named))
       and named == setting
       and Gun.arm never called
       and Gun.fire never called
@@ -55,7 +58,7 @@ pub fn carry_on(edit run: Run, edit refusal: Text?) fails Stop | io.Error {
   claim keeps_results((old run).state.progress, run.state.progress)
   claim if succeeds { hides_no_fault(run.state.progress) }
 
-  if run.state.unheard_reset is some(setting) { fail Stop.device_reset(setting) }
+  if run.state.unheard_reset is some(setting) { fail Stop.unheard_reset(setting) }
   if run.state.pending is not none { _ = settle_pending(edit run) }
 
   with Pace = rate_limit.Limiter.new(rate_limit.WindowLimit { n: 1, per: min_gap }) {
@@ -68,7 +71,9 @@ pub fn carry_on(edit run: Run, edit refusal: Text?) fails Stop | io.Error {
       misfire = attempt(edit run, setting, edit refusal)
 
       // That shot is settled, and its refusal mustn't be taken for a later one's.
-      if refusal.take() is some(said) { Log.line(system.unquoted_line("{setting}: {said}")) }
+      if refusal.take() is some(reason) {
+        Log.line(system.unquoted_line("{setting}: {describe_refusal(reason)}"))
+      }
 
       if misfire is some(reason) {
         misfires += 1
@@ -159,7 +164,7 @@ fn attempt(edit run: Run, setting: Setting, edit refusal: Text?) -> Text? {
   // With the shot's id on disk, a later run can always ask whether it fired.
   run.set_pending(Pending { shot, is_acknowledged: false })
   answer = Gun.fire(shot)
-  if answer is :refused(reason) | :busy(reason) { refusal = describe_refusal(reason) }
+  if answer is :refused(reason) | :busy(reason) { refusal = reason }
 
   // An abort waits for this, since the controller may be switched off before the resume.
   verdict = as_cleanup(() => {
@@ -170,7 +175,7 @@ fn attempt(edit run: Run, setting: Setting, edit refusal: Text?) -> Text? {
   if verdict is not none { return none }
 
   match answer {
-    :refused(reason) => fail Stop.controller(describe_refusal(reason))
+    :refused(reason) => fail Stop.refused_to_fire(reason)
     :busy(reason) | :unclear(reason) => reason
     :fired | :timed_out | :canceled | :malformed => fail Stop.interrupted
   }
@@ -187,7 +192,7 @@ fn acknowledge(edit run: Run, shot: ShotId, setting: Setting) {
   }
 }
 
-fn describe_refusal(reason: Str) -> Text { "the controller refused to fire: {reason}" }
+pub fn describe_refusal(reason: Str) -> Text { "the controller refused to fire: {reason}" }
 
 fn confirm_level(setting: Setting) {
   match Gun.set_level(setting) {

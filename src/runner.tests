@@ -127,7 +127,7 @@ test "a refusal to arm stops the run" {
 
 test "a refusal to fire stops the run, and isn't counted" {
   script = armed("positive", "s1") + [fire("s1", 409), disarmed(), state("s1", "canceled")]
-  _ = play(script, :controller("the controller refused to fire: status 409"))
+  _ = play(script, :refused_to_fire("status 409"))
   expect tally(positive) == Tally {} and saved_run.load("run").pending is none
 }
 
