@@ -14,7 +14,7 @@ import ./abort { Abort }
 import ./gun { Gun }
 import ./interlock { Interlock }
 import ./plan { Plan }
-import ./progress { Setting, Verdict, has_glitched }
+import ./progress { Fate, Setting, has_glitched }
 import ./report { meets_criteria }
 import ./runner { Stop }
 import ./saved_run { Run }
@@ -31,9 +31,11 @@ claim never uses runner.carry_on except [drive]
 claim before runner.carry_on(_, _) { runner.carry_on never called }
 
 // The runner's claims cover every change to the counts too.
-claim never uses progress.Progress.count except [Run.settle]
+claim never uses progress.Progress.count except [Run.record, Run.record_unheard_reset, Run.settle]
 claim never uses progress.Progress.mark_not_fired except [Run.settle]
-claim never uses Run.settle except [runner.settle_pending, runner.settle_by_hand]
+claim never uses Run.record except [runner.resolve_pending]
+claim never uses Run.record_unheard_reset except [runner.resolve_pending]
+claim never uses Run.settle except [runner.settle_by_hand]
 claim never uses runner.settle_by_hand except [settle_shot]
 claim never uses Run.set_pending except [runner.attempt]
 claim never uses Run.set_unheard_reset except [runner.count_reset, tell_of_unheard_reset]
@@ -50,6 +52,8 @@ claim never uses files except [
   saved_run.move,
   saved_run.give_up,
   Run.set_pending,
+  Run.record,
+  Run.record_unheard_reset,
   Run.settle,
   Run.set_unheard_reset,
 ]
@@ -107,11 +111,11 @@ type Command =
   | move(folder: cli.File)                       // say that the run's bench is now at GUN_URL
   | give_up(folder: cli.File, pin: cli.AnyText)  // skip all of a pin's remaining discharges
 
-table Observed | verdict: Verdict? {
-  passed       | :passed
-  glitched     | :glitched
-  reset        | :reset
-  not_fired    | none
+table Observed | fate: Fate {
+  passed       | :fired(:passed)
+  glitched     | :fired(:glitched)
+  reset        | :fired(:reset)
+  not_fired    | :not_fired
 }
 
 data Limits is cli.Cli {
@@ -175,12 +179,12 @@ fn resume_run(file: cli.File, folder: cli.File, limits: Limits) -> Exit {
 fn settle_shot(folder: cli.File, observed: Observed, limits: Limits) -> Exit {
   // It settles one shot at most, with the result that the engineer typed.
   claim runner.settle_by_hand.calls.size <= 1
-  claim before runner.settle_by_hand(_, verdict) {
+  claim before runner.settle_by_hand(_, fate) {
     match observed {
-      :passed => verdict == :passed
-      :glitched => verdict == :glitched
-      :reset => verdict == :reset
-      :not_fired => verdict is none
+      :passed => fate is :fired(:passed)
+      :glitched => fate is :fired(:glitched)
+      :reset => fate is :fired(:reset)
+      :not_fired => fate is :not_fired
     }
   }
 
@@ -190,7 +194,7 @@ fn settle_shot(folder: cli.File, observed: Observed, limits: Limits) -> Exit {
   var run = saved_run.open(folder.path(), address)
   gun.wait_out_last_command()
   with Gun = controller {
-    runner.settle_by_hand(edit run, observed.verdict) catch Stop(stop) { return tell(stop) }
+    runner.settle_by_hand(edit run, observed.fate) catch Stop(stop) { return tell(stop) }
   }
 
   :ok

@@ -14,6 +14,9 @@ pub Setting is Shown {
 // What the device did after a discharge.
 pub type Verdict = passed | glitched | reset
 
+// What became of a shot.
+pub type Fate = fired(Verdict) | not_fired
+
 // The verdicts of the discharges at one setting. `by_hand` says how many of them came from the
 // engineer, and not from the controller.
 pub data Tally {
@@ -217,22 +220,17 @@ fn next_polarity(tallies: Map<Setting, Tally>, pin: Pin, volts: Volts) -> Polari
   if fired(tallies, pin, volts, polarity) < pin.count { polarity } else { none }
 }
 
-// The verdict has been added to the setting that was due, and no other count has changed. With no
-// verdict, nothing has, except that the engineer's word is marked there.
-pub spec fn is_counted(
-  before: Progress,
-  after: Progress,
-  verdict: Verdict?,
-  by_hand: Bool,
-) -> Bool {
+// The shot's verdict has been added to the setting that was due, and no other count has changed. If
+// it didn't fire, nothing has, except that the engineer's word is marked there.
+pub spec fn is_counted(before: Progress, after: Progress, fate: Fate, by_hand: Bool) -> Bool {
   identical(after.given_up, before.given_up) and every setting: Setting {
     was = before.tally(setting)
     now = after.tally(setting)
-    added = if verdict is not none and before.next() == setting { 1 } else { 0 }
-    marked = if verdict is none and by_hand and before.next() == setting { 1 } else { 0 }
-    now.passed == was.passed + (if verdict == :passed { added } else { 0 })
-      and now.glitched == was.glitched + (if verdict == :glitched { added } else { 0 })
-      and now.reset == was.reset + (if verdict == :reset { added } else { 0 })
+    added = if fate is :fired(_) and before.next() == setting { 1 } else { 0 }
+    marked = if fate is :not_fired and by_hand and before.next() == setting { 1 } else { 0 }
+    now.passed == was.passed + (if fate is :fired(:passed) { added } else { 0 })
+      and now.glitched == was.glitched + (if fate is :fired(:glitched) { added } else { 0 })
+      and now.reset == was.reset + (if fate is :fired(:reset) { added } else { 0 })
       and now.by_hand == was.by_hand + (if by_hand { added } else { 0 })
       and now.not_fired == was.not_fired + marked
   }
@@ -269,7 +267,7 @@ pub fn Progress.count(edit self, verdict: Verdict, by_hand: Bool = false) {
   require @next() is not none
   claim @plan == old @plan
 
-  claim is_counted(old self, self, verdict, by_hand)
+  claim is_counted(old self, self, :fired(verdict), by_hand)
 
   due = @next() else panic("a discharge is due")
   edit tally = @tallies.get_or_insert(due, Tally {})
@@ -291,7 +289,7 @@ pub fn Progress.count(edit self, verdict: Verdict, by_hand: Bool = false) {
 pub fn Progress.mark_not_fired(edit self) {
   require @next() is not none
   claim @plan == old @plan
-  claim is_counted(old self, self, none, by_hand: true)
+  claim is_counted(old self, self, :not_fired, by_hand: true)
 
   due = @next() else panic("a discharge is due")
   @tallies.get_or_insert(due, Tally {}).not_fired += 1

@@ -6,7 +6,7 @@ import tasks
 import ./abort
 import ./gun { Gun, ShotId }
 import ./progress {
-  Progress, Setting, Verdict, is_allowed, is_counted, is_in_order, is_safe, keeps_results,
+  Fate, Progress, Setting, is_allowed, is_counted, is_in_order, is_safe, keeps_results,
   shows_glitch,
 }
 import ./saved_run { Pending, Run }
@@ -26,7 +26,7 @@ pub type Stop =
 
 shared port Pace = rate_limit.Limiter
 
-// Settles any shot that an earlier process left pending, and fires the discharges that are left.
+// Resolves any shot that an earlier process left pending, and fires the discharges that are left.
 // If it stops on a shot that the controller refused to fire, `refusal` has the controller's reason,
 // whether or not that's why it stopped. The caller prints that once it has disarmed the gun.
 pub fn carry_on(edit run: Run, edit refusal: Text?) fails Stop | io.Error {
@@ -59,7 +59,7 @@ pub fn carry_on(edit run: Run, edit refusal: Text?) fails Stop | io.Error {
   claim if succeeds { hides_no_fault(run.state.progress) }
 
   if run.state.unheard_reset is some(setting) { fail Stop.unheard_reset(setting) }
-  if run.state.pending is not none { _ = settle_pending(edit run) }
+  if run.state.pending is not none { _ = resolve_pending(edit run) }
 
   with Pace = rate_limit.Limiter.new(rate_limit.WindowLimit { n: 1, per: min_gap }) {
     var misfires = 0
@@ -67,21 +67,23 @@ pub fn carry_on(edit run: Run, edit refusal: Text?) fails Stop | io.Error {
       invariant run.state.progress.plan == (old run).state.progress.plan
       invariant keeps_results((old run).state.progress, run.state.progress)
       invariant hides_no_fault(run.state.progress)
+      invariant run.state.unheard_reset is none
 
-      misfire = attempt(edit run, setting, edit refusal)
+      outcome = attempt(edit run, setting, edit refusal)
 
-      // That shot is settled, and its refusal mustn't be taken for a later one's.
+      // That shot is over, and its refusal mustn't be taken for a later one's.
       if refusal.take() is some(reason) {
         Log.line(system.unquoted_line("{setting}: {describe_refusal(reason)}"))
       }
 
-      if misfire is some(reason) {
-        misfires += 1
-        if misfires == max_misfires {
-          fail Stop.controller("the gun didn't fire in {max_misfires} tries: {reason}")
+      match outcome {
+        :counted => misfires = 0
+        :misfired(reason) => {
+          misfires += 1
+          if misfires == max_misfires {
+            fail Stop.controller("the gun didn't fire in {max_misfires} tries: {reason}")
+          }
         }
-      } else {
-        misfires = 0
       }
     }
   }
@@ -93,9 +95,13 @@ spec fn hides_no_fault(progress: Progress) -> Bool {
     and (Gun.read_back never returned :state(:glitched) or shows_glitch(progress))
 }
 
-// Tries the discharge that's due. If it certainly didn't fire and may be tried again, returns why.
-fn attempt(edit run: Run, setting: Setting, edit refusal: Text?) -> Text? {
+// How an attempt ends if the run can go on. A misfire certainly didn't fire, so it's tried again.
+type Attempt = counted | misfired(reason: Text)
+
+// Tries the discharge that's due.
+fn attempt(edit run: Run, setting: Setting, edit refusal: Text?) -> Attempt {
   proved require run.state.progress.next() == setting and run.state.pending is none
+  proved require run.state.unheard_reset is none
 
   // No pin or level is fired at before those that come earlier in the plan are finished.
   claim before Gun.set_level(asked) { asked == setting }
@@ -122,13 +128,13 @@ fn attempt(edit run: Run, setting: Setting, edit refusal: Text?) -> Text? {
   }
 
   // The shot is counted once, unless the controller says that it was canceled.
-  claim if succeeds and result is not none {
+  claim if succeeds and result is :misfired(_) {
     last Gun.fire(shot) returned _ and last Gun.read_back(shot) returned :state(:canceled)
   }
 
   claim if succeeds {
     run.state.progress.tally(setting).fired()
-      == (old run).state.progress.tally(setting).fired() + if result is none { 1 } else { 0 }
+      == (old run).state.progress.tally(setting).fired() + if result is :counted { 1 } else { 0 }
   }
 
   // Whatever becomes of the disk, the controller is asked about a shot that it said it fired.
@@ -154,7 +160,10 @@ fn attempt(edit run: Run, setting: Setting, edit refusal: Text?) -> Text? {
 
   claim run.state.progress.plan == (old run).state.progress.plan
   claim keeps_results((old run).state.progress, run.state.progress)
-  claim if succeeds { run.state.pending is none }
+  claim if succeeds {
+    run.state.pending is none and run.state.unheard_reset is none
+  }
+
   claim if succeeds { hides_no_fault(run.state.progress) }
 
   confirm_level(setting)
@@ -167,16 +176,16 @@ fn attempt(edit run: Run, setting: Setting, edit refusal: Text?) -> Text? {
   if answer is :refused(reason) | :busy(reason) { refusal = reason }
 
   // An abort waits for this, since the controller may be switched off before the resume.
-  verdict = as_cleanup(() => {
+  fate = as_cleanup(() => {
     if answer is :fired { acknowledge(edit run, shot, setting) }
-    settle_pending(edit run)
+    resolve_pending(edit run)
   })
 
-  if verdict is not none { return none }
+  if fate is :fired(_) { return :counted }
 
   match answer {
     :refused(reason) => fail Stop.refused_to_fire(reason)
-    :busy(reason) | :unclear(reason) => reason
+    :busy(reason) | :unclear(reason) => :misfired(reason)
     :fired | :timed_out | :canceled | :malformed => fail Stop.interrupted
   }
 }
@@ -186,8 +195,8 @@ fn attempt(edit run: Run, setting: Setting, edit refusal: Text?) -> Text? {
 fn acknowledge(edit run: Run, shot: ShotId, setting: Setting) {
   pending = Pending { shot, is_acknowledged: true }
   run.set_pending(pending) catch unsaved {
-    fate = find_out(pending) catch _ { :unknown }  // The run stops for the failed save either way.
-    if fate is :known(verdict) { Log.line(shot_line(run, setting, verdict)) }
+    known = find_out(pending) catch _ { none }  // The run stops for the failed save either way.
+    if known is some(fate) { Log.line(shot_line(run, setting, fate)) }
     fail unsaved
   }
 }
@@ -222,19 +231,17 @@ fn wait_out_gap() {
   rate_limit.wait_for_turn(Pace) catch _ { fail Stop.interrupted }
 }
 
-// What became of a shot, as far as the controller can say.
-type Fate = known(Verdict?) | unknown  // A shot that never fired has no verdict.
-
-fn find_out(pending: Pending) -> Fate {
+// Asks the controller what became of the shot. Returns none if it can't say.
+fn find_out(pending: Pending) -> Fate? {
   // A fire command that wasn't answered may still be on its way.
   if not pending.is_acknowledged { disarm() }
 
   match Gun.read_back(pending.shot) {
-    :state(:passed) => :known(:passed)
-    :state(:glitched) => :known(:glitched)
-    :state(:reset) => :known(:reset)
-    :state(:canceled) => if pending.is_acknowledged { :unknown } else { :known(none) }
-    :unknown => :unknown
+    :state(:passed) => :fired(:passed)
+    :state(:glitched) => :fired(:glitched)
+    :state(:reset) => :fired(:reset)
+    :state(:canceled) => if pending.is_acknowledged { none } else { :not_fired }
+    :unknown => none
     :state(:armed) => fail Stop.controller("the controller says that the shot is still armed")
     :failed(reason) => fail Stop.controller("the controller didn't give the result: {reason}")
     :timed_out | :canceled | :malformed => fail Stop.interrupted
@@ -244,24 +251,26 @@ fn find_out(pending: Pending) -> Fate {
 // The counts have changed by just what the controller last said of the shot.
 spec fn is_counted_as_read(before: Progress, after: Progress, shot: ShotId) -> Bool {
   last Gun.read_back(shot) returned :state(said) and match said {
-    :passed => is_counted(before, after, :passed, by_hand: false)
-    :glitched => is_counted(before, after, :glitched, by_hand: false)
-    :reset => is_counted(before, after, :reset, by_hand: false)
-    :canceled => is_counted(before, after, none, by_hand: false)
+    :passed => is_counted(before, after, :fired(:passed), by_hand: false)
+    :glitched => is_counted(before, after, :fired(:glitched), by_hand: false)
+    :reset => is_counted(before, after, :fired(:reset), by_hand: false)
+    :canceled => is_counted(before, after, :not_fired, by_hand: false)
     :armed => false
   }
 }
 
-// Finds out what became of the pending shot, and saves that. Returns none if it never fired.
-fn settle_pending(edit run: Run) -> Verdict? {
+// Finds out what became of the pending shot, and saves that.
+fn resolve_pending(edit run: Run) -> Fate {
+  proved require run.state.unheard_reset is none
+
   // The pending shot is counted once, unless the controller says that it was canceled.
-  claim if succeeds and result is none and (old run).state.pending is some(asked) {
+  claim if succeeds and result is :not_fired and (old run).state.pending is some(asked) {
     last Gun.read_back(asked.shot) returned :state(:canceled)
   }
 
   claim if succeeds and (old run).state.progress.next() is some(due) {
     run.state.progress.tally(due).fired()
-      == (old run).state.progress.tally(due).fired() + if result is none { 0 } else { 1 }
+      == (old run).state.progress.tally(due).fired() + if result is :fired(_) { 1 } else { 0 }
   }
 
   // However this ends, the shot is either counted as the controller read it back, or stays pending.
@@ -273,34 +282,38 @@ fn settle_pending(edit run: Run) -> Verdict? {
 
   claim run.state.progress.plan == (old run).state.progress.plan
   claim keeps_results((old run).state.progress, run.state.progress)
-  claim if succeeds { run.state.pending is none }
+  claim if succeeds {
+    run.state.pending is none and run.state.unheard_reset is none
+  }
+
   claim if succeeds { hides_no_fault(run.state.progress) }
 
   (pending, setting) = pending_shot(run)
-  :known(verdict) = find_out(pending) else fail Stop.in_doubt(setting)
+  fate = find_out(pending) else fail Stop.in_doubt(setting)
 
   // This comes before the save, since a resume goes straight on from a reset that's been saved.
-  Log.line(shot_line(run, setting, verdict))
-  if verdict == :reset {
+  Log.line(shot_line(run, setting, fate))
+  if fate is :fired(:reset) {
     // If nobody's reading, that line may have used up all of an abort's time for cleaning up.
     tasks.uncanceled(forever, () => count_reset(edit run, setting))
     fail Stop.device_reset(setting)
   }
 
-  run.settle(verdict)
-  verdict
+  run.record(fate)
+  fate
 }
 
 // An abort may end whatever the run prints to, so a reset that's counted after one is left for the
 // next resume to tell of.
 fn count_reset(edit run: Run, setting: Setting) {
+  proved require run.state.unheard_reset is none
   claim if succeeds {
     (abort.has_come returned true) == (run.state.unheard_reset == setting)
   }
 
-  if abort.has_come() { return run.settle(:reset, unheard_reset: setting) }
+  if abort.has_come() { return run.record_unheard_reset(setting) }
 
-  run.settle(:reset)
+  run.record(:fired(:reset))
   if abort.has_come() { run.set_unheard_reset(setting) }  // It came during that save.
 }
 
@@ -312,41 +325,41 @@ pub table NotTaken | message: Str {
 }
 
 // Takes the engineer's word for a shot that the controller can't account for.
-pub fn settle_by_hand(edit run: Run, verdict: Verdict?) {
+pub fn settle_by_hand(edit run: Run, fate: Fate) {
   // Only the pending shot is counted, as given and with a mark, and it can't be settled again.
   claim run.state.progress.plan == (old run).state.progress.plan
   claim if succeeds {
     (old run).state.pending is not none
       and run.state.pending is none
-      and is_counted((old run).state.progress, run.state.progress, verdict, by_hand: true)
+      and is_counted((old run).state.progress, run.state.progress, fate, by_hand: true)
   } else {
     identical(run.state, (old run).state)
   }
 
   // The controller is never overruled, and the word is taken wherever that leaves room for it.
   claim if (old run).state.pending is some(asked) {
-    (succeeds or fails io.Error) == leaves_room(asked, verdict)
+    (succeeds or fails io.Error) == leaves_room(asked, fate)
   }
 
   // A shot is never written off while a late fire command could still set it off.
-  claim if succeeds and verdict is none { Gun.disarm returned :disarmed }
+  claim if succeeds and fate is :not_fired { Gun.disarm returned :disarmed }
 
   if run.state.pending is none { fail NotTaken.nothing_pending }
 
   (pending, setting) = pending_shot(run)
-  if find_out(pending) is :known(_) { fail NotTaken.controller_knows }
-  if pending.is_acknowledged and verdict is none { fail NotTaken.did_fire }
-  line = shot_line(run, setting, verdict)
-  run.settle(verdict, by_hand: true)
+  if find_out(pending) is not none { fail NotTaken.controller_knows }
+  if pending.is_acknowledged and fate is :not_fired { fail NotTaken.did_fire }
+  line = shot_line(run, setting, fate)
+  run.settle(fate)
   Log.line(line)
 }
 
 // The controller has just said that it doesn't know the shot, or that it canceled one which it had
 // said it fired. If it ever said that the shot fired, so does the engineer.
-spec fn leaves_room(asked: Pending, verdict: Verdict?) -> Bool {
+spec fn leaves_room(asked: Pending, fate: Fate) -> Bool {
   last Gun.read_back(asked.shot) returned said
     and if asked.is_acknowledged {
-      said is :unknown | :state(:canceled) and verdict is not none
+      said is :unknown | :state(:canceled) and fate is :fired(_)
     } else {
       said is :unknown
     }
@@ -359,11 +372,11 @@ fn pending_shot(run: Run) -> (Pending, Setting) {
 }
 
 // Describes the pending shot, before it's counted.
-fn shot_line(run: Run, setting: Setting, verdict: Verdict?) -> LogLine {
-  line = if verdict is some(seen) {
-    "{setting}, discharge {run.state.progress.tally(setting).fired() + 1}: {seen.name}"
-  } else {
-    "{setting}: didn't fire"
+fn shot_line(run: Run, setting: Setting, fate: Fate) -> LogLine {
+  line = match fate {
+    :fired(verdict) =>
+      "{setting}, discharge {run.state.progress.tally(setting).fired() + 1}: {verdict.name}"
+    :not_fired => "{setting}: didn't fire"
   }
 
   system.unquoted_line(line)

@@ -172,8 +172,8 @@ test "the engineer decides if the controller says that it both fired and cancele
   _ = against(armed("positive", "s1") + [fire("s1"), canceled, canceled, canceled], () => {
     expect run_plan() == :in_doubt(positive)
     var run = saved_run.open("run", "http://gun:80") catch e { panic("{e}") }
-    expect settle_by_hand(edit run, none) fails NotTaken.did_fire
-    expect settle_by_hand(edit run, :glitched) succeeds
+    expect settle_by_hand(edit run, :not_fired) fails NotTaken.did_fire
+    expect settle_by_hand(edit run, :fired(:glitched)) succeeds
   })
 
   expect tally(positive) == Tally { glitched: 1, by_hand: 1 }

@@ -4,7 +4,7 @@ import io
 import json { Json }
 import ./gun { Address, ShotId }
 import ./plan { Plan }
-import ./progress { Progress, Setting, Tally, Verdict, is_counted, is_done_with, is_given_up }
+import ./progress { Fate, Progress, Setting, Tally, is_counted, is_done_with, is_given_up }
 
 // A shot for the discharge that's due, which may have fired but hasn't been counted.
 pub data Pending {
@@ -211,6 +211,7 @@ fn Run.save(edit self, take changed: State) {
 
 pub fn Run.set_pending(edit self, pending: Pending) {
   claim identical(@state.progress, old @state.progress) and @address == old @address
+  claim @state.unheard_reset == old @state.unheard_reset
   claim if succeeds { @state.pending == pending and @is_saved() }
   claim if fails { identical(@state, old @state) }
 
@@ -218,37 +219,55 @@ pub fn Run.set_pending(edit self, pending: Pending) {
   @save(State { ..@state, pending })
 }
 
-// Counts the pending shot. With no verdict it never fired, which leaves a mark only if it's by
-// hand. An unheard reset goes in the same save, so no crash can leave it counted and unmarked.
-pub fn Run.settle(
-  edit self,
-  verdict: Verdict?,
-  by_hand: Bool = false,
-  unheard_reset: Setting? = none,
-) {
+// The pending shot's fate has been counted and saved, and no shot is pending now.
+spec fn is_closed(before: Run, after: Run, fate: Fate, by_hand: Bool) -> Bool {
+  after.state.pending is none
+    and after.is_saved()
+    and is_counted(before.state.progress, after.state.progress, fate, by_hand)
+}
+
+// Takes the controller's word for the pending shot. One that didn't fire leaves no mark.
+pub fn Run.record(edit self, fate: Fate) {
   require @state.pending is not none
   claim @state.progress.plan == old @state.progress.plan and @address == old @address
-  claim if succeeds { @state.pending is none and @is_saved() }
-  claim if succeeds { @state.unheard_reset == unheard_reset }
-  claim if succeeds and (old @state.progress).next() is some(due) {
-    @state.progress.tally(due).fired()
-      == (old @state.progress).tally(due).fired() + if verdict is none { 0 } else { 1 }
-  }
-
-  claim if succeeds {
-    is_counted(old @state.progress, @state.progress, verdict, by_hand)
-  }
-
+  claim @state.unheard_reset == old @state.unheard_reset
+  claim if succeeds { is_closed(old self, self, fate, by_hand: false) }
   claim if fails { identical(@state, old @state) }
 
   var progress = copy @state.progress
-  if verdict is some(seen) {
-    progress.count(seen, by_hand)
-  } else if by_hand {
-    progress.mark_not_fired()
+  if fate is :fired(verdict) { progress.count(verdict) }
+  @save(State { ..@state, progress, pending: none })
+}
+
+// Counts the pending shot as a reset, and marks that as unheard. Both go in one save, so no crash
+// can leave it counted and unmarked.
+pub fn Run.record_unheard_reset(edit self, setting: Setting) {
+  require @state.pending is not none
+  claim @state.progress.plan == old @state.progress.plan and @address == old @address
+  claim if succeeds { @state.unheard_reset == setting }
+  claim if succeeds { is_closed(old self, self, :fired(:reset), by_hand: false) }
+  claim if fails { identical(@state, old @state) }
+
+  var progress = copy @state.progress
+  progress.count(:reset)
+  @save(State { ..@state, progress, pending: none, unheard_reset: setting })
+}
+
+// Takes the engineer's word for the pending shot, which always leaves a mark.
+pub fn Run.settle(edit self, fate: Fate) {
+  require @state.pending is not none
+  claim @state.progress.plan == old @state.progress.plan and @address == old @address
+  claim @state.unheard_reset == old @state.unheard_reset
+  claim if succeeds { is_closed(old self, self, fate, by_hand: true) }
+  claim if fails { identical(@state, old @state) }
+
+  var progress = copy @state.progress
+  match fate {
+    :fired(verdict) => progress.count(verdict, by_hand: true)
+    :not_fired => progress.mark_not_fired()
   }
 
-  @save(State { ..@state, progress, pending: none, unheard_reset })
+  @save(State { ..@state, progress, pending: none })
 }
 
 pub fn Run.set_unheard_reset(edit self, unheard_reset: Setting?) {

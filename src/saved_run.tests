@@ -17,11 +17,11 @@ test "each change is saved" {
   run.set_pending(sent)
   expect load("run") == State { progress: Progress.new(small_plan), pending: sent, address }
 
-  run.settle(none)
+  run.record(:not_fired)
   expect load("run") == State { progress: Progress.new(small_plan), pending: none, address }
 
   run.set_pending(sent)
-  run.settle(:glitched)
+  run.record(:fired(:glitched))
   expect load("run") == run.state and run.state.progress.next()?.polarity == :negative
 }
 
@@ -29,7 +29,8 @@ test "a change that can't be saved isn't made" {
   var run = create("run", small_plan, address)
   run.set_pending(sent)
   Fs.free_bytes = 0
-  expect run.settle(:passed) fails io.Error { reason: :full, .. }
+  expect run.record(:fired(:passed)) fails io.Error { reason: :full, .. }
+  expect run.settle(:fired(:passed)) fails io.Error { reason: :full, .. }
   expect run.state == State { progress: Progress.new(small_plan), pending: sent, address }
 }
 
@@ -41,7 +42,7 @@ test "a new run never replaces an earlier one" {
 test "counts that the plan couldn't have led to are refused" {
   var run = create("run", small_plan, address)
   run.set_pending(sent)
-  run.settle(:passed)
+  run.record(:fired(:passed))
 
   (right, wrong) =
     each((`"passed":1`, `"passed":2`), (`"polarity":"positive"`, `"polarity":"negative"`))
