@@ -140,26 +140,29 @@ pub fn Progress.next(self) -> Setting? {
   }
 
   for pin in @plan.pins {
-    skips = @skips(pin)
-    for volts in pin.levels {
-      if skips.cover(volts) { continue }
-      if next_polarity(@tallies, pin, volts) is some(polarity) {
-        return Setting { pin: pin.name, volts, polarity }
-      }
+    if @next_for(pin) is some(setting) { return setting }
+  }
+
+  none
+}
+
+// Returns the setting of the pin's first discharge that's neither counted nor skipped.
+fn Progress.next_for(self, pin: Pin) -> Setting? {
+  skips = @skips(pin)
+  for volts in pin.levels {
+    if skips.cover(volts) { continue }
+    if next_polarity(@tallies, pin, volts) is some(polarity) {
+      return Setting { pin: pin.name, volts, polarity }
     }
   }
 
   none
 }
 
-// Whether the pin has a discharge that's neither counted nor skipped.
 pub fn Progress.has_more(self, pin: Pin) -> Bool {
   claim if @plan.pins.has(pin) { result == not is_done_with(self, pin, pin.levels) }
 
-  skips = @skips(pin)
-  pin.levels.any(
-    volts => not skips.cover(volts) and next_polarity(@tallies, pin, volts) is not none
-  )
+  @next_for(pin) is not none
 }
 
 // The setting is for one of the plan's pins, and isn't above that pin's maximum.

@@ -37,7 +37,13 @@ pub fn outcome(progress: Progress, pin: Pin) -> Outcome {
 fn is_finished(progress: Progress, pin: Pin) -> Bool {
   claim result == every volts in pin.levels { has_had(progress, pin, volts) }
 
-  not any_tally(progress, pin, tally => tally.fired() != pin.count)
+  pin.levels.all(volts => is_level_finished(progress, pin, volts))
+}
+
+fn is_level_finished(progress: Progress, pin: Pin, volts: Volts) -> Bool {
+  pin.polarities.all(polarity => {
+    progress.tally(Setting { pin: pin.name, volts, polarity }).fired() == pin.count
+  })
 }
 
 fn any_tally(progress: Progress, pin: Pin, test: fn(Tally) -> Bool) -> Bool {
@@ -77,11 +83,7 @@ fn level_withstood(progress: Progress, pin: Pin) -> Volts? {
 
   failure = progress.lowest_failure(pin)
   lowest_lacking = pin.levels
-    .filter(volts => {
-      failure == volts or pin.polarities.any(polarity => {
-        progress.tally(Setting { pin: pin.name, volts, polarity }).fired() != pin.count
-      })
-    })
+    .filter(volts => failure == volts or not is_level_finished(progress, pin, volts))
     .min()
 
   pin.levels.filter(volts => lowest_lacking is not some(lacking) or volts < lacking).max()
