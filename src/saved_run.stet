@@ -1,4 +1,7 @@
 // A run's folder, which holds all that's needed to resume it.
+//
+// Here a `folder` is always an open one, and a `path` is only a name for it. A path may come to
+// lead to another run, so it's used to open the folder or to read a report, and never to save.
 import file_details
 import io
 import json { Json }
@@ -61,7 +64,7 @@ fn find_state_file(folder: io.Folder) -> Text {
   if name.has('/') { state_name } else { name }
 }
 
-pub fn create(folder: Path, plan: Plan, address: Address) -> Run {
+pub fn create(path: Path, plan: Plan, address: Address) -> Run {
   // A new run has this plan and no results, and no pin is given up.
   claim if succeeds {
     result.state.progress.plan == plan
@@ -70,8 +73,8 @@ pub fn create(folder: Path, plan: Plan, address: Address) -> Run {
       and every setting: Setting { result.state.progress.tally(setting) == Tally {} }
   }
 
-  io.make_folders(folder)
-  held = hold(folder)
+  io.make_folders(path)
+  held = hold(path)
   state = State { progress: Progress.new(plan), pending: none }
   held.folder.save_new(state_name, json.encode(state)) catch io.Error { reason: :exists, .. } {
     fail CannotOpen { reason: "that folder already has a run. Resume it, or choose another folder" }
@@ -80,9 +83,9 @@ pub fn create(folder: Path, plan: Plan, address: Address) -> Run {
   Run { held, address, state }
 }
 
-pub fn open(folder: Path, address: Address) -> Run {
+pub fn open(path: Path, address: Address) -> Run {
   // The state is read under the lock, so no other command has changed it since.
-  claim before Held.load(held) { is_held(folder, held) }
+  claim before Held.load(held) { is_held(path, held) }
   claim if succeeds {
     last Held.load(_) returned state and identical(result.state, state)
   }
@@ -92,7 +95,7 @@ pub fn open(folder: Path, address: Address) -> Run {
       and every Held.load(_) returned state { state.address is none or state.address == address }
   }
 
-  held = hold(folder)
+  held = hold(path)
   state = held.load()
   if state.address is some(own) and own != address {
     fail CannotOpen {
@@ -105,21 +108,19 @@ pub fn open(folder: Path, address: Address) -> Run {
 }
 
 // Takes the engineer's word that the run's bench is now at this address.
-pub fn move(folder: Path, address: Address) {
+pub fn move(path: Path, address: Address) {
   // Only the address changes.
-  claim before Held.load(held) { is_held(folder, held) }
+  claim before Held.load(held) { is_held(path, held) }
   claim before Held.save(held, changed) {
     last Held.load(_) returned state
-      and is_held(folder, held)
+      and is_held(path, held)
       and identical(changed, State { ..state, address })
   }
 
   claim if succeeds { Held.save returned _ }
 
-  held = hold(folder)
-  state = State { ..held.load(), address }
-  var run = Run { held, address, state }
-  run.save(run.state)
+  held = hold(path)
+  held.save(State { ..held.load(), address })
 }
 
 // Why a pin wasn't given up.
@@ -130,12 +131,12 @@ pub table NotGivenUp | message: Str {
 }
 
 // Skips all that's left of a pin. This needs no bench, so the run keeps its address, or stays free.
-pub fn give_up(folder: Path, name: Str) {
+pub fn give_up(path: Path, name: Str) {
   // That pin is given up, durably, and nothing else changes.
-  claim before Held.load(held) { is_held(folder, held) }
+  claim before Held.load(held) { is_held(path, held) }
   claim before Held.save(held, changed) {
     last Held.load(_) returned state
-      and is_held(folder, held)
+      and is_held(path, held)
       and is_given_up(state.progress, changed.progress, name)
       and identical(changed, State { ..state, progress: changed.progress })
   }
@@ -150,7 +151,7 @@ pub fn give_up(folder: Path, name: Str) {
       })
   }
 
-  held = hold(folder)
+  held = hold(path)
   state = held.load()
   pin = state.progress.plan.pins.first_where(pin => pin.name == name)
     else fail NotGivenUp.no_such_pin
@@ -191,7 +192,7 @@ spec fn Held.has_saved(self, state: State) -> Bool {
 fn Held.load(self) -> State { decode(@folder.read(@state_file)) }
 
 // Reads the state as it was last saved, even while the run goes on.
-pub fn load(folder: Path) -> State { decode(io.read("{folder}/{state_name}")) }
+pub fn load(path: Path) -> State { decode(io.read("{path}/{state_name}")) }
 
 fn decode(saved: [u8]) -> State {
   json.decode_saved<State>(saved) catch json.Error(e) {
