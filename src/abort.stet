@@ -5,7 +5,22 @@ import tasks
 import unix { SignalKind }
 
 pub const signals: [SignalKind] = [:int, :term, :hup]
-pub const grace = 10s  // from the signal until the program is killed
+
+// What follows a signal:
+// - Up to 3 s: the run may sit out a wait that the controller asked for, to get a shot's result.
+// - Up to 5 s: it counts that shot and disarms the gun. NOTES.md promises these two times.
+// - Up to 10 s: it can still save a reset and print why it stopped. Then it's killed.
+
+// Stet allows this long for all `as_cleanup` calls together, so changing it here changes nothing
+// but `grace`.
+const cleanup_time = 5s
+
+// The end of `cleanup_time` is kept for the disarm, which leaves the 3 s. It's enough for a turn at
+// the lowest rate, and a save.
+pub const time_to_disarm = 2s
+
+// A print that nobody reads can use up all of `cleanup_time`, and a reset has to be saved after it.
+pub const grace = cleanup_time + 5s
 
 pub port Abort {
   // Waits this long at most. Even with 0s, it finds a signal as soon as that's been sent.
@@ -20,23 +35,24 @@ pub fn has_come() -> Bool {
   }
 }
 
-// With no level, the signals couldn't be caught, and end the program at once.
-pub type Watch { level: Int? }
+// `handle` is what `Signals.catch` returned. With none, the signals couldn't be caught, and end the
+// program at once.
+pub type Watch { handle: Int? }
 
 pub fn Watch.new() -> Watch {
   match Signals.catch(signals, false, grace.ms()) {
-    :held(level, _) => Watch { level }
-    :failed(_) => Watch { level: none }
+    :held(handle, _) => Watch { handle }
+    :failed(_) => Watch { handle: none }
   }
 }
 
 // Stops watching, and returns the signal if one came.
-pub fn Watch.end(self) -> SignalKind? { Signals.release(try @level, false) }
+pub fn Watch.end(self) -> SignalKind? { Signals.release(try @handle, false) }
 
 pub Watch is Abort {
   fn wait(self, time: Duration) -> Abort.wait {
-    level = @level else return if tasks.sleep(time) is :woke { :quiet } else { :canceled }
-    match Signals.received(level, time.ms()) {
+    handle = @handle else return if tasks.sleep(time) is :woke { :quiet } else { :canceled }
+    match Signals.received(handle, time.ms()) {
       :ok(_) => :came
       :quiet => :quiet
       :timed_out | :canceled | :malformed => :canceled

@@ -86,16 +86,18 @@ fn wait_asked(request: web.Request, reply: web.SendResult) -> Duration? {
   }
 }
 
-const time_to_disarm = 2s  // enough for a turn at the lowest rate, and a save
-
 // Makes a call during a cleanup. After an abort, it's given up rather than sit out a wait that
 // would use up the time for the disarm that follows.
 pub fn leaving_time_to_disarm(call: fn() -> web.SendResult) -> web.SendResult {
   tasks.cancel_when(call, () => {
     while Abort.wait(forever) is :quiet {}
+
+    // One look isn't enough, and nothing wakes this task when the answer changes. The call may be
+    // told to wait only after the abort, and the cleanup has no deadline until the signal has
+    // canceled the command, which may be after it was seen here.
     loop {
       left = Traffic.wait_left(:other, Clock.monotonic())
-      if left > 0s and left + time_to_disarm > tasks.deadline_left() { return }
+      if left > 0s and left + abort.time_to_disarm > tasks.deadline_left() { return }
       if tasks.sleep(50ms) is not :woke { return }
     }
   })
