@@ -79,6 +79,10 @@ data Armed is Json { shot: ShotId }
 data Shot is Json { state: ShotState }
 data Refusal is Json { error: Text }
 
+// Whether a POST to this path, which begins with any in GUN_URL, arms or fires the gun. The
+// interlock only sees a request's bytes, so this has to match the paths in `arm` and `fire` below.
+pub fn arms_or_fires(path: [u8]) -> Bool { path.ends_with("/arm") or path.ends_with("/fire") }
+
 pub Controller is Gun {
   fn set_level(self, setting: Setting) -> Gun.set_level {
     // A confirmation is the controller's own, and never an echo of the request.

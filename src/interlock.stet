@@ -2,14 +2,14 @@
 // since the run may have been suspended in any earlier wait, even for its connection.
 import net { Conn, Net }
 import ./abort
+import ./gun
 
 pub data Interlock {}
 
 // Whether these bytes begin a request to arm or fire. A disarm has to get through.
 fn is_dangerous(bytes: [u8]) -> Bool {
   target = bytes.strip_prefix("POST ") else return false
-  path = target.cut(' ').0.cut('?').0
-  path.ends_with("/arm") or path.ends_with("/fire")
+  gun.arms_or_fires(target.cut(' ').0.cut('?').0)
 }
 
 pub Interlock is Net {
@@ -17,6 +17,9 @@ pub Interlock is Net {
     if is_dangerous(bytes) and abort.has_come() { :canceled } else { Net.write(c, bytes) }
   }
 
+  // `write_pieces`, `write_counted` and `write_some` need no guard, since the HTTP client starts
+  // every request with one `write` of its whole head. Its documentation doesn't promise that, so
+  // interlock.tests checks it.
   forward listen,
     listen_as,
     accept,
