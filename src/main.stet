@@ -237,6 +237,8 @@ fn show_report(folder: cli.File) -> Exit {
 }
 
 fn exit_for_verdict(state: saved_run.State) -> Exit {
+  claim result == if meets_criteria(state.progress) { Exit.ok } else { Exit.not_passed }
+
   if report.all_met(state.progress) { :ok } else { :not_passed }
 }
 
@@ -294,6 +296,7 @@ fn drive(edit run: Run) -> Exit {
 // Once the engineer has heard this, the next resume may go on.
 fn tell_of_unheard_reset(edit run: Run, setting: Setting) -> Exit {
   claim before Run.set_unheard_reset(_, _) { last abort.has_come() returned false }
+  claim result is :device_reset | :stopped | :in_doubt
 
   // Unlike `say`, this shows whether the message was written.
   (exit, message) = explain(:unheard_reset(setting))
@@ -317,6 +320,8 @@ fn try_to_disarm() -> Str? {
 
 // If the run stops before its end, returns why.
 fn fire_the_rest(edit run: Run, edit refusal: Text?) -> Stop? {
+  claim (result is none) == runner.carry_on returned _
+
   runner.carry_on(edit run, edit refusal) catch failure {
     return match failure {
       Stop(stop) if stop is :device_reset(_) | :unheard_reset(_) => stop
@@ -330,6 +335,8 @@ fn fire_the_rest(edit run: Run, edit refusal: Text?) -> Stop? {
 }
 
 fn tell(stop: Stop) -> Exit {
+  claim result is :device_reset | :stopped | :in_doubt
+
   (exit, message) = explain(stop)
   say(message)
   exit

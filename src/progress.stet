@@ -148,6 +148,16 @@ pub fn Progress.next(self) -> Setting? {
 
 // Returns the setting of the pin's first discharge that's neither counted nor skipped.
 fn Progress.next_for(self, pin: Pin) -> Setting? {
+  claim if @plan.pins.has(pin) { (result is none) == is_done_with(self, pin, pin.levels) }
+  claim if @plan.pins.has(pin) and result is some(setting) {
+    setting.pin == pin.name
+      and next_polarity(@tallies, pin, setting.volts) == setting.polarity
+      and not is_spared(self, pin, setting.volts)
+      and any at, volts in pin.levels {
+        volts == setting.volts and is_done_with(self, pin, pin.levels[..at])
+      }
+  }
+
   skips = @skips(pin)
   for volts in pin.levels {
     if skips.cover(volts) { continue }
@@ -254,6 +264,7 @@ pub spec fn keeps_results(before: Progress, after: Progress) -> Bool {
 
 // A glitch has been counted at one of the plan's settings, where the report will show it.
 pub spec fn shows_glitch(progress: Progress) -> Bool {
+  opaque
   any pin in progress.plan.pins { has_glitched(progress, pin) }
 }
 
@@ -263,6 +274,11 @@ pub spec fn has_glitched(progress: Progress, pin: Pin) -> Bool {
       progress.tally(Setting { pin: pin.name, volts, polarity }).glitched > 0
     }
   }
+}
+
+pub proof fn keeps_showing_glitch(before: Progress, after: Progress) {
+  require after.plan == before.plan and keeps_results(before, after)
+  claim if shows_glitch(before) { shows_glitch(after) }
 }
 
 // Counts the discharge that was due.

@@ -67,9 +67,14 @@ pub fn carry_on(edit run: Run, edit refusal: Text?) fails Stop | io.Error {
       invariant run.state.progress.plan == (old run).state.progress.plan
       invariant keeps_results((old run).state.progress, run.state.progress)
       invariant hides_no_fault(run.state.progress)
-      invariant run.state.unheard_reset is none
+      invariant run.state.pending is none
 
+      prove (old run).state.unheard_reset is none
+      prove is_allowed((old run).state.progress, setting)
+      prove Gun.read_back never returned :state(:reset)
+      spec earlier = run.state.progress
       outcome = attempt(edit run, setting, edit refusal)
+      proof progress.keeps_showing_glitch(earlier, run.state.progress)
 
       // That shot is over, and its refusal mustn't be taken for a later one's.
       if refusal.take() is some(reason) {
@@ -101,10 +106,10 @@ type Attempt = counted | misfired(reason: Text)
 // Tries the discharge that's due.
 fn attempt(edit run: Run, setting: Setting, edit refusal: Text?) -> Attempt {
   proved require run.state.progress.next() == setting and run.state.pending is none
-  proved require run.state.unheard_reset is none
 
   // No pin or level is fired at before those that come earlier in the plan are finished.
   claim before Gun.set_level(asked) { asked == setting }
+  claim before Gun.arm(asked) { asked == setting }
   claim before Gun.fire(_) { is_in_order((old run).state.progress, setting) }
 
   // No pin is fired at once it's given up, or at or above a failure that it stops on.
@@ -119,6 +124,7 @@ fn attempt(edit run: Run, setting: Setting, edit refusal: Text?) -> Attempt {
 
   // The shot is fired once, after the gap and after its id has been saved.
   claim Gun.fire.calls.size <= 1
+  claim before Gun.fire(_) { Gun.read_back never called }
   claim before Gun.fire(_) {
     after Gun.arm(_) returned _ { wait_out_gap returned _ }
   }
@@ -160,9 +166,7 @@ fn attempt(edit run: Run, setting: Setting, edit refusal: Text?) -> Attempt {
 
   claim run.state.progress.plan == (old run).state.progress.plan
   claim keeps_results((old run).state.progress, run.state.progress)
-  claim if succeeds {
-    run.state.pending is none and run.state.unheard_reset is none
-  }
+  claim if succeeds { run.state.pending is none }
 
   claim if succeeds { hides_no_fault(run.state.progress) }
 
@@ -233,6 +237,12 @@ fn wait_out_gap() {
 
 // Asks the controller what became of the shot. Returns none if it can't say.
 fn find_out(pending: Pending) -> Fate? {
+  // No reset or glitch is lost or made up.
+  claim if succeeds {
+    (result == :fired(:reset)) == Gun.read_back returned :state(:reset)
+      and (result == :fired(:glitched)) == Gun.read_back returned :state(:glitched)
+  }
+
   // A fire command that wasn't answered may still be on its way.
   if not pending.is_acknowledged { disarm() }
 
@@ -261,8 +271,6 @@ spec fn is_counted_as_read(before: Progress, after: Progress, shot: ShotId) -> B
 
 // Finds out what became of the pending shot, and saves that.
 fn resolve_pending(edit run: Run) -> Fate {
-  proved require run.state.unheard_reset is none
-
   // The pending shot is counted once, unless the controller says that it was canceled.
   claim if succeeds and result is :not_fired and (old run).state.pending is some(asked) {
     last Gun.read_back(asked.shot) returned :state(:canceled)
@@ -282,9 +290,7 @@ fn resolve_pending(edit run: Run) -> Fate {
 
   claim run.state.progress.plan == (old run).state.progress.plan
   claim keeps_results((old run).state.progress, run.state.progress)
-  claim if succeeds {
-    run.state.pending is none and run.state.unheard_reset is none
-  }
+  claim if succeeds { run.state.pending is none }
 
   claim if succeeds { hides_no_fault(run.state.progress) }
 
@@ -306,9 +312,12 @@ fn resolve_pending(edit run: Run) -> Fate {
 // An abort may end whatever the run prints to, so a reset that's counted after one is left for the
 // next resume to tell of.
 fn count_reset(edit run: Run, setting: Setting) {
-  proved require run.state.unheard_reset is none
   claim if succeeds {
-    (abort.has_come returned true) == (run.state.unheard_reset == setting)
+    if abort.has_come returned true {
+      run.state.unheard_reset == setting
+    } else {
+      run.state.unheard_reset == (old run).state.unheard_reset
+    }
   }
 
   if abort.has_come() { return run.record_unheard_reset(setting) }

@@ -212,7 +212,6 @@ fn Run.save(edit self, take changed: State) {
 
 pub fn Run.set_pending(edit self, pending: Pending) {
   claim identical(@state.progress, old @state.progress) and @address == old @address
-  claim @state.unheard_reset == old @state.unheard_reset
   claim if succeeds { @state.pending == pending and @is_saved() }
   claim if fails { identical(@state, old @state) }
 
