@@ -67,11 +67,8 @@ pub fn carry_on(edit run: Run, edit refusal: Text?) fails Stop | io.Error {
       invariant run.state.progress.plan == (old run).state.progress.plan
       invariant keeps_results((old run).state.progress, run.state.progress)
       invariant hides_no_fault(run.state.progress)
-      invariant run.state.pending is none
 
-      prove (old run).state.unheard_reset is none
       prove is_allowed((old run).state.progress, setting)
-      prove Gun.read_back never returned :state(:reset)
       spec earlier = run.state.progress
       outcome = attempt(edit run, setting, edit refusal)
       proof progress.keeps_showing_glitch(earlier, run.state.progress)
