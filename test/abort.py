@@ -1,27 +1,16 @@
 #!/usr/bin/env python3
 # Aborts the built program while it's suspended, at each of the waits between an arming and its fire
 # command. Which task wakes first, and a connection that's slow to open, can't be simulated.
-import concurrent.futures
-import json
-import os
-import pathlib
+import functools
 import signal
 import socket
-import subprocess
 import sys
-import threading
 import time
 
 sys.dont_write_bytecode = True
-sys.path.insert(0, str(pathlib.Path(__file__).resolve().parent.parent / "demo"))
-import simulated_gun
+from harness import Bench, Gun, side_by_side, time_limit, wait_until, write_vbus_plan
 
-pin = {"name": "VBUS", "max_volts": 4000, "levels": [4000], "polarities": ["positive"], "count": 1}
-pathlib.Path("plan.json").write_text(json.dumps({"pins": [pin]}))
-
-
-def serve(server):
-    threading.Thread(target=server.serve_forever, args=[0.01], daemon=True).start()
+plan = write_vbus_plan(1)
 
 
 # Once the server's backlog is full, a new connection waits.
@@ -34,44 +23,36 @@ def fill_backlog(server):
 
 
 def abort_during(folder, seconds_after_arming, rate, is_slow_to_connect):
-    gun = simulated_gun.Gun({})
-    server = simulated_gun.make_server(gun, 0)
-    server.handle_error = lambda *_: None  # An abort resets the connection that it had opened.
-    serve(server)
-    options = {
-        "env": {**os.environ, "GUN_URL": f"http://127.0.0.1:{server.server_port}"},
-        "stdout": subprocess.DEVNULL,
-    }
-    process = subprocess.Popen([os.environ["PROGRAM"], "run", "plan.json", folder, "--rate", rate], **options)
-    while not gun.shots:
-        assert process.poll() is None, process.returncode
-        time.sleep(0.001)
+    gun = Gun({})
+    bench = Bench(gun)
+    bench.server.handle_error = lambda *_: None  # An abort resets the connection that it had opened.
+    process = bench.start("run", plan, folder, "--rate", rate)
+    wait_until(lambda: gun.shots, process)
 
     if is_slow_to_connect:
-        server.shutdown()
-        callers = fill_backlog(server)
+        bench.server.shutdown()
+        callers = fill_backlog(bench.server)
     time.sleep(seconds_after_arming)
     process.send_signal(signal.SIGSTOP)
     if is_slow_to_connect:
         for caller in callers:
             caller.close()
-        serve(server)
+        bench.serve()
 
     time.sleep(1.2)
     process.send_signal(signal.SIGTERM)
     time.sleep(0.5)
     fired = len(gun.fired)  # On a busy machine, the suspension may have come after the shot.
     process.send_signal(signal.SIGCONT)
-    process.wait(timeout=60)
+    process.communicate(timeout=time_limit)
     assert len(gun.fired) == fired and gun.armed is None, folder
     assert fired or process.returncode == -signal.SIGTERM, (folder, process.returncode)
 
-    subprocess.run([os.environ["PROGRAM"], "resume", "plan.json", folder], check=True, timeout=60, **options)
+    bench.run(0, "resume", plan, folder)
     assert len(gun.fired) == 1, folder
 
 
 waits = {"gap": (0.3, "10", False), "turn": (1.03, "1", False), "connection": (1.4, "10", True)}
-with concurrent.futures.ThreadPoolExecutor(12) as pool:
-    trials = [pool.submit(abort_during, f"{name}{n}", *how) for name, how in waits.items() for n in range(4)]
-    for trial in trials:
-        trial.result()
+side_by_side([
+    functools.partial(abort_during, f"{name}{n}", *how) for name, how in waits.items() for n in range(4)
+])
