@@ -1,84 +1,126 @@
 # esd
 
-Runs a contact discharge test plan on a discharge gun, through its controller's HTTP API. For each
-discharge it sets the level, arms the gun, waits a second, fires, and reads back whether the device
-passed, glitched or reset. It prints a report for each pin, and a run that stops can be resumed.
+`esd` tests how a product stands up to electrostatic discharge. You write a plan that lists its pins
+and the voltages to try, and `esd` steps a discharge gun through that plan over the HTTP API of the
+gun's controller. For each discharge it sets the level, arms the gun, waits a second, fires, and
+reads back whether the device passed, glitched or reset. It prints a report for each pin, and a run
+that stops can be resumed.
 
 ## Try it
+
+This runs demo/plan.json on a simulated gun, and takes about 15 seconds. The simulated device
+glitches at its second discharge and resets at its third.
 
     stet build -o tmp/esd
     python3 demo/simulated_gun.py 8077 --glitch 2 --reset 3 &
     export GUN_URL=http://127.0.0.1:8077
-    tmp/esd check demo/plan.json            # describes the plan, without firing
-    tmp/esd run demo/plan.json tmp/unit1    # stops when the device resets
-    tmp/esd resume demo/plan.json tmp/unit1
-    tmp/esd report tmp/unit1
+    tmp/esd check demo/plan.json               # describes the plan, without firing
+    tmp/esd run demo/plan.json tmp/unit1       # stops when the device resets
+    tmp/esd resume demo/plan.json tmp/unit1    # fires the rest
+    tmp/esd report tmp/unit1                   # prints the report again
     kill $!
 
-Each run keeps its progress in a folder of its own. A glitch is counted and the run goes on. A reset
-is counted and stops it. Ctrl-C aborts it. The gun is disarmed at the end, or you're warned that it
-may still be armed. A kill or a second Ctrl-C skips that. `--rate N` gives the controller's limit in
-requests a second, which is 10 by default.
+`resume` and `report` both print this:
 
-An abort stops the fire command unless that has been sent, even if it comes during a save, while the
-command is connecting, or while the run is suspended. **It can't call back a command that's on its
-way,** so wait for the run to end before you reach for the device. The runner looks for an abort just
-before it hands the command to the operating system. An abort between those two steps is missed.
-That's normally a few microseconds, but lasts longer if the run is suspended or stalled exactly there.
+    Pin VBUS (maximum 8000 V): reset
+     level  polarity   fired  passed  glitched  reset
+    4000 V  positive  2 of 2       1         0      1
+    4000 V  negative  2 of 2       1         1      0
+    8000 V  positive  2 of 2       2         0      0
+    8000 V  negative  2 of 2       2         0      0
+    Criterion A: failed at 4000 V. Withstood no level.
 
-An abort can also end whatever the run prints to, such as `tee`. So a reset that's counted after an
-abort stops the next resume, which names its setting, fires nothing, prints the report and exits with
-3. The resume after that goes on, unless this one was aborted too, or couldn't write its message or
-save. Other resets need no extra resume.
+    Pin D+ (maximum 2000 V): passed
+     level  polarity   fired  passed  glitched  reset
+    2000 V  negative  2 of 2       2         0      0
+    2000 V  positive  2 of 2       2         0      0
+    Criterion A: met. Withstood 2000 V.
 
-If the save after a discharge fails, the run still asks for that shot's result and prints its line.
-It then stops with 4, and the shot stays pending. If the controller restarts before you resume,
-settle the shot as that line says.
+Each run keeps its progress in a folder of its own, so remove tmp/unit1 before you try this again.
+
+## At the bench
+
+GUN_URL gives the controller's address. If the controller's limit isn't 10 requests a second, give
+it with `--rate N`. A glitch is counted and the run goes on. A reset is counted and stops the run,
+so that you can see to the device before you resume. Ctrl-C aborts the run.
+
+### Staying safe
+
+When a run ends, it disarms the gun or warns you that the gun may still be armed. That has limits.
+
+- **Wait for an aborted run to end before you reach for the device.** An abort stops a fire command
+  that hasn't been sent, but it can't call back one that's on its way. It's also missed if it comes
+  between the runner's last look for it and the sending. That's normally a few microseconds, but
+  it's longer if the run is suspended or stalled exactly there.
+- **Don't pause a run with Ctrl-Z.** That can leave the gun armed, and `fg` then fires at once.
+- **No warning doesn't mean that the gun is disarmed.** A kill or a second Ctrl-C skips both the
+  disarm and the warning. The warning is lost if the output is gone, as when Ctrl-C also ends `tee`.
+  A later `report` never gives that warning, even after a kill.
+- **See to it that a gun serves one run at a time.** The runner can't tell that another is using the
+  gun. Two runs would cancel each other's shots, each would use the whole request limit, and a reset
+  would stop only one of them.
+- **Don't resume a copy of a run's folder.** A copied or restored folder resumes as if it were the
+  only one, which adds discharges.
+
+### When a run stops
+
+| Exit code | Meaning |
+|-|-|
+| 0 | Every pin met its criterion, or `check`, `settle`, `move` or `give-up` succeeded. |
+| 1 | The run has ended, and some pin didn't meet its criterion. From `report`, it may also be unfinished. |
+| 2 | There's a problem with the command, the plan, the folder or the address. Nothing was fired. |
+| 3 | The device reset. Resume when it's ready. |
+| 4 | The controller refused or didn't answer, or the run couldn't be saved. Resume when that's fixed. |
+| 5 | A shot is in doubt. Settle it, and then resume. |
+| 101 | It would have been 0, but the output couldn't be written. Or the program hit a bug. |
+
+An aborted run normally ends by its signal. It may end with exit code 130 instead, so a shell loop
+over several devices has to stop at that code too.
+
+**A shot in doubt.** A shot is pending from just before it's fired until its result is saved. If the
+controller restarts and forgets it in that time, the run stops and doesn't guess. Say what you saw
+with `esd settle FOLDER RESULT`, where RESULT is `passed`, `glitched`, `reset` or `not-fired`, and
+then resume. If the controller had refused to fire the shot, only the command that got the refusal
+says so, since a refusal isn't saved. A `settle` that exits with 2 because it couldn't save may have
+taken effect, so look at the report.
+
+**A reset after an abort.** An abort can end whatever the run prints to, so you may not hear of a
+reset that's counted after one. The next resume names that reset's setting, fires nothing, prints
+the report and exits with 3. The resume after that goes on, unless this one was aborted too, or
+couldn't write its message or save. Other resets need no extra resume.
+
+**A save that fails.** If the save after a discharge fails, the run still asks for that shot's
+result and prints its line. It then exits with 4, and the shot stays pending. If the controller
+restarts before you resume, settle the shot as that line says.
+
+### Giving up a pin
+
+`esd give-up FOLDER PIN` skips all that pin's remaining discharges for good, whether or not it has
+been started, and changes nothing else. It needs no GUN_URL, sends no request and prints nothing.
+It's refused if the plan has no such pin, the pin has nothing left to fire, any shot is pending, or
+the folder has no run or is in use. A pin's name may start with a dash, but one named `-h`, `-help`,
+`--help` or `--` has to follow `--`, as in `esd give-up unit1 -- -help`.
+
+### A run's bench
+
+A run belongs to the address in GUN_URL from its first attempt to fire. Until then any address will
+do. At another address, `resume` and `settle` send nothing, change nothing and exit with 2. If the
+controller's address changes, `esd move FOLDER` is your word that GUN_URL now names the same bench.
+It saves that address, changes nothing else and sends no request.
+
+**The runner knows a bench only by its address,** which it compares as written, less any query and
+final slash. It can't tell if another bench takes over that address, or if two benches differ only
+in their queries. A run that an earlier version saved has no address until it next tries to fire,
+has its pending shot read back or settled, or is moved, so check GUN_URL before you resume it.
+
+A query may hold a key, so the runner never saves it, and prints `...` where the controller's reason
+quotes all of it. **A key is printed if the controller quotes it without the rest of the query.**
+
+### A run's folder
 
 FOLDER may be a link. A command keeps to the folder that it opened, even if you rename that or point
 the link elsewhere, though its messages still use the old name. If you delete the folder, the run
 stops as one that can't be saved.
-
-**A gun serves one run at a time, and it's your duty to see to that.** The runner can't tell that
-another is using the gun. Two runs would cancel each other's shots, each would use the whole request
-limit, and a reset would stop only one of them.
-
-If the controller restarts and forgets a shot before its result is saved, the run stops and doesn't
-guess. Say what you saw with `esd settle FOLDER RESULT`, where RESULT is `passed`, `glitched`,
-`reset` or `not-fired`, and then resume. The report marks each of these on its row, as in
-`(1 entered by hand, 2 settled as not fired)`. If the controller had refused to fire the shot, the
-command that got the refusal says so, with its reason. Only that command does: a refusal isn't saved,
-so no later `resume`, `settle` or `report` repeats it.
-
-`esd give-up FOLDER PIN` skips all that pin's remaining discharges for good, whether or not it has
-been started. It needs no GUN_URL, sends no request and prints nothing. Counts, marks and the run's
-address stay as they were. It's refused if the plan has no such pin, the pin has nothing left to
-fire, any shot is pending, or the folder has no run or is in use.
-
-| Exit code | Meaning |
-|-|-|
-| 0 | Every pin met its criterion, or `check`, `settle`, `move` or `give-up` succeeded |
-| 1 | The run has ended, and some pin didn't meet its criterion. From `report`, it may also be unfinished |
-| 2 | A problem with the command, the plan, the folder or the address. Nothing was fired |
-| 3 | Stopped because the device reset |
-| 4 | Stopped because the controller refused or didn't answer, or the run couldn't be saved |
-| 5 | Stopped with a shot in doubt, which needs `settle` |
-| 101 | It would have been 0, but the output couldn't be written. Or the program hit a bug |
-
-## A run's bench
-
-A run belongs to the address in GUN_URL from its first attempt to fire. Until then any address will
-do. At another address, `resume` and `settle` send nothing, change nothing and exit with 2.
-Addresses are compared as written, less any query and final slash. A query may hold a key, so it's
-never saved or printed.
-
-If the controller's address changes, `esd move FOLDER` is your word that GUN_URL now names the same
-bench. It saves that address and sends no request. Counts and any pending shot stay as they were.
-
-**The runner knows a bench only by its address.** It can't tell if another bench takes over that
-address, or if two benches differ only in their queries. A run that an earlier version saved has no
-address until it next tries to fire, settles a shot or is moved, so check GUN_URL before you
-resume it.
 
 ## The plan
 
@@ -95,25 +137,26 @@ Pin names are compared exactly, so `A` and `a` are two pins.
 A pin's `"criterion"` is `"A"`, the default, or `"B"`. Under A a glitch or a reset is a failure, and
 under B only a reset is. Results entered by hand count alike. If the pin has
 `"stop_on_failure": true`, a failure skips its remaining discharges at that level and any higher one,
-in both polarities. Lower levels that come later in the plan are still fired. Changing either field
-changes the plan, so `resume` refuses it, but writing out a default is no change.
+in both polarities. Lower levels that come later in the plan are still fired.
 
 To test harder than the levels say, put `"margin_percent"` beside `"pins"`. It's a whole number from
 0, the default, to 100. Every level is raised by that percentage and rounded up to a whole volt, so
 10 makes 4000 V into 4400 V, and 251 V into 277 V. The raised level is what's fired, and what's shown
 everywhere. With a margin, `check` and every report begin with a line such as
-`Levels include a margin of 10%.` `resume` refuses a changed margin, but writing out 0 is no change.
+`Levels include a margin of 10%.` **A margin doesn't raise `max_volts`,** so 8000 V with a margin of
+10 is refused unless `max_volts` is at least 8800.
 
-**A margin doesn't raise `max_volts`.** A plan is refused if a raised level is above its pin's
-maximum, so 8000 V with a margin of 10 needs a `max_volts` of at least 8800.
+`resume` refuses a plan that has changed in any field, even a margin that rounds to the same levels.
+Writing out a default is no change.
 
 ## The report
 
 Each pin has a heading with the worst that happened to it, a row for each level and polarity, and a
-line such as `Criterion B: failed at 6000 V. Withstood 4000 V.`
+last line with its verdict.
 
-- A row with skipped discharges ends with `(skipped)`, after any other marks. They're never counted,
-  so that pin's heading still says "unfinished".
+- A row marks the shots that you settled, as in `(1 entered by hand, 2 settled as not fired)`.
+- A row with skipped discharges has `skipped` as its last mark. They're never counted, so that pin's
+  heading still says "unfinished".
 - The verdict gives the lowest level with a failure. With no failure, it's `met` if all the pin's
   planned discharges are counted, and otherwise `undecided`.
 - The level withstood is the highest such that it, and every level of lower voltage, has had all its
@@ -141,109 +184,50 @@ again, even after a restart.
 
 ## What's proved, and what's tested
 
-All of this trusts the controller to keep to that API. The proofs share these limits:
-- They're about one command at a time, which isn't aborted and can write its output.
-- They cover what the runner decides to ask of the gun. That each HTTP request then goes to GUN_URL,
-  with the right pin, voltage, polarity or shot in it, is only tested.
-- They cover the counts and verdicts that the runner works out. That the report prints them
-  correctly, and that a saved run reads back as it was, is only tested.
-- They say when the gun may fire. That a valid plan is started and run to its end is only tested.
+`stet prove` checks the proofs, and `stet test --scripts` runs the tests. Both trust the controller
+to keep to that API. The proofs are about one command at a time, which isn't aborted and can write
+its output. They cover what the runner decides to ask of the gun, and the counts and verdicts that
+it works out.
 
-**Proved, of firing**
-- The runner never asks for a level, or arms the gun, above a pin's maximum. It keeps to the plan
-  that the command has just read, even on a resume.
-- It fires only a shot that it armed after the controller confirmed that same pin, level and polarity.
-- It saves a shot's id before firing it, and sends at most one fire request for each arming.
-- Discharges have to be a second apart. It's proved that the runner asks for a second's pause between
-  arming and firing. That a second really passes is only tested.
-- Pins and levels come in the plan's order. It fires only at a setting that the plan lists, once
-  every earlier pin, and every earlier level of that pin, has all its discharges counted or skipped.
-- Once a command has read back a reset, it fires nothing more.
-- If a reset is saved as counted after an abort, a resume stops at it without arming or firing.
-  That every such reset is saved so, and stays so until you're told, is only tested.
-- Once the controller has said that a shot fired, it's asked for the result, even if a save fails.
-  That the result is then printed is only tested.
-- A run that has armed the gun asks to disarm it afterward, whether it finishes or stops. After
-  each arming, it prints nothing of its own until it has fired or asked to disarm.
-- It uses the network for nothing but the gun's operations.
+### Proved
 
-**Proved, of the margin**
-- Reading a plan raises each of its levels by its margin, once, rounded up to a whole volt, and
-  changes nothing else. No level is lowered, or ends up above the maximum that the file gives.
-- A plan that's otherwise valid is refused just when a raised level would be above its maximum.
-- `run` and `resume` fire only if the run has exactly those raised levels and that margin. Counting a
-  shot, `move` and `give-up` leave both as they were.
+- **Levels.** The runner never asks for a level, or arms the gun, above a pin's maximum in the plan
+  that it has just read. A margin is added once and rounded up, and a run keeps to it. The runner
+  fires only a shot that it armed after the controller confirmed that pin, level and polarity.
+- **Firing.** It saves a shot's id first, asks for a second's pause between arming and firing, and
+  sends at most one fire request for each arming. A run that has armed the gun asks to disarm it.
+- **Order.** Pins and levels come in the plan's order. The counts never exceed the plan or break its
+  order of polarities, and a run only finishes when every count is met, apart from what's skipped.
+- **Skipping.** It never fires at a pin that's given up, or at or above a counted failure on a pin
+  that stops on failure. It skips nothing else, and only `give-up` gives a pin up.
+- **Resets.** Once a command has read back a reset, it fires nothing more. If a reset is saved as
+  counted after an abort, a resume stops at it without arming or firing.
+- **Counting.** A shot that was sent is counted as the controller read it back, on its own setting,
+  unless it was canceled or stays pending. A resume loses no result or mark that it loaded.
+- **Settling.** `settle` records your word for the pending shot alone, with a mark, and only if the
+  controller can't account for it. It never takes `not-fired` once the controller has said that the
+  shot fired. It goes by what was saved, so it misses an answer that a kill or a failed save lost.
+- **Verdicts.** A pin has passed exactly when all its planned discharges are counted as passed. Its
+  verdict and its level withstood are as "The report" describes. `report`, and a run that reaches
+  its end, exit with 0 exactly when every pin met its criterion. A run that stops early never does.
+- **The bench and the folder.** A command sends no request for a run that belongs to another
+  address. It opens at most one folder to change, and saves only through that. `move` changes only
+  the address, and `give-up` only gives up its pin.
 
-**Proved, of the bench**
-- If a run belongs to an address other than GUN_URL's, a command on it sends no request. Reading the
-  address from GUN_URL is only tested.
-- The address is saved before each shot is fired, and when a shot is settled. Firing and settling
-  never move a run to another address.
-- `move` changes nothing but the address, and sends no request.
+A plan and a saved run are also checked against their rules each time that they're read.
 
-**Proved, of the folder**
-- A command opens at most one folder to change, and saves files only through that, never by its path.
-  That an open folder stays the same one when it's moved or relinked is only tested.
+### Only tested
 
-**Proved, of counting**
-- A new run starts with no results and no pin given up. A resume loses no result or mark that it
-  loaded, and leaves the same pins given up.
-- The runner goes on from a shot only once it has counted it and saved that, or the controller says
-  that it was canceled. If the run stops before then, the shot stays pending.
-- A shot is counted with the result that the controller read back for it, on the setting that it
-  was fired at, and no other count changes.
-- A confirmation, a shot's id and a result are what the controller's 200 response holds. Only a 404
-  is taken to mean that it doesn't know a shot.
-- The counts never exceed the plan or break its order of polarities, and a run only finishes when
-  each polarity has exactly its count, apart from what's skipped.
-- `settle` counts the pending shot and no other, with the result that you gave, as entered by hand.
-  `not-fired` adds one mark to that shot's setting and counts nothing. A `settle` that's refused
-  changes nothing, and a shot that the controller settles gets no mark.
-- `settle` takes your word in just two cases: the controller doesn't know the shot, or it calls the
-  shot canceled after saying that it fired. It never takes `not-fired` once the controller has said
-  that the shot fired. Both rules go by what was saved, so they miss an answer that a kill or a
-  failed save lost.
-
-**Proved, of skipping**
-- The runner never fires at a pin that's given up. If a pin stops on failure, it never fires at or
-  above a level where a failure is counted, whether that came from the controller or by hand.
-- A run skips no other discharge.
-- Only `give-up` gives a pin up. It saves the run with that pin given up and nothing else changed,
-  and sends no request. Once it has read the run, it refuses just when a shot is pending, or the
-  plan has no such pin with anything left to fire.
-
-**Proved, of the verdict**
-- A pin's outcome is "passed" exactly when all its planned discharges are counted as passed. It's
-  "reset" if any is counted as a reset, and otherwise "glitched" if any is counted as a glitch.
-- A pin has met its criterion exactly when all its planned discharges are counted and none is a
-  failure. If any is, it has failed at the lowest level that had one.
-- The level withstood is the highest that, along with every lower one, has had all its discharges
-  with no failure. If any level is like that, one is given.
-- `report`, and a `run` or `resume` that reaches the end of the plan, exit with 0 exactly when every
-  pin has met its criterion. A run that stops early never exits with 0, and nor does one that has
-  read back a reset. After reading back a glitch, it can exit with 0 only if the counts show a glitch
-  on a pin under criterion B.
-
-**Checked at run time:** a plan and a saved run are checked against their rules as they're read.
-
-**Only tested**
-- That the gun's real discharges are a second apart and match the counts, with the right results,
-  across lost, late and refused requests, kills, power cuts and clock changes.
-- That a failure's skips and a give-up last through kills, power cuts and a failing disk.
-- All that happens after an abort, and when two commands run at once. That includes an abort's
-  stopping a fire command that hasn't been sent.
-- That the gun really ends up disarmed or you're warned, and that you're told of a reset before a
-  resume goes on from it.
-- That you're told of each refusal to fire, with its reason.
-- How addresses are compared, and that no redirect is followed.
-- That a query is never saved or printed. If the controller's reason quotes just a part of it, such
-  as the key, that part is printed.
-- That a run which was saved without an address, or before criteria or margins, still opens.
-- The HTTP requests' retries and rate, including from one command to the next. That they obey a busy
-  controller's waits, and that a disarm doesn't wait for another request's.
-- The report's text, including its marks. It's compared with what a fake gun saw, through generated
-  glitches, resets, signals, controller restarts and settled shots. The `skipped` marks and each
-  pin's last line are compared with a model, on generated plans, failures and give-ups.
-- That `check`, messages and the report print the raised levels, and the margin's line. With a
-  margin, the report is compared with what the gun fired, across lost requests, kills and power cuts.
-- Which of the exit codes 2 to 5 a stop gives.
+- That a valid plan runs to its end, and that the gun's real discharges are a second apart and match
+  the counts and skips, across lost, late and refused requests, kills, power cuts and clock changes.
+- All that happens after an abort, or when two commands run at once.
+- That the gun really ends up disarmed or you're warned, within the limits in "Staying safe".
+- That you're told of a reset before a resume goes on from it, of each refusal to fire, and of a
+  shot's result when its save fails.
+- That each HTTP request goes to GUN_URL with the right setting or shot in it, keeps to the rate and
+  to a busy controller's waits, is retried as it should be, and follows no redirect.
+- How addresses are read and compared, and how a query is hidden.
+- That a saved run reads back as it was, even from an earlier version, and that an open folder stays
+  the same one when it's moved or relinked.
+- The text of `check`, the messages and the report, and which of the exit codes 2 to 5 a stop gives.
+  The report is compared with what a fake gun saw, and with a model of the plan.
